@@ -1,0 +1,15 @@
+# Notes
+
+## Open questions
+1. **What should happen when customers redeem more than was expected?** The spec says that all expected breakage is recognized by then, and that only a lowered estimate takes any back. But each further redemption spends value that's already been recognized, so what's left on the cards no longer covers both that revenue and the state's share. The package accepts those redemptions and reverses nothing by itself. It shows the uncovered revenue as `excess` on each entry, and won't close the pool until a revised rate has reversed it. Should it lower the estimate by itself instead?
+2. **How does the state's share reduce breakage?** All of it comes out of the value that's expected to go unredeemed: expected breakage is `sold × (1 − rate) − owed to the state`, or zero if that's negative. The other reading, `(sold − owed to the state) × (1 − rate)`, would recognize more.
+3. **What is the remainder of a closed pool?** It's taken to be the value that was neither redeemed, recognized nor owed to the state. The report also gives the expected breakage that was never recognized. Closing recognizes neither.
+
+## Rules that must always hold
+1. We never recognize more than a pool's expected breakage.
+2. We never recognize value that's owed to the state (but see question 1).
+3. A pool's entries add up to its exact target, rounded down to the cent, however large it is and however its redemptions were split into days.
+4. Once redemptions reach the expected total, all expected breakage has been recognized.
+5. Recognized revenue only falls by a reversal, and a reversal is only posted for a lowered estimate.
+6. Every redemption is counted once, in its own pool, and a call that's refused changes nothing.
+7. A closing report accounts for every cent that was sold.
