@@ -1,0 +1,118 @@
+// The terms of a pool of gift cards, and the exact arithmetic of its recognition target.
+//
+// A rate is a whole number of millionths, so the expected values are whole millionths of a cent.
+// They're kept that way, in 128 bits, and only the final answer is rounded.
+
+import u128 { U128 }
+
+// An amount of money in whole cents. It's signed, because a reversal is negative.
+pub type Money = Decimal(2)
+pub type Amount = Money where it >= 0
+
+// The share of the value sold that's expected to be redeemed. It can't be zero, since all of a
+// pool's breakage would then be due before anything had been redeemed.
+pub type Rate = Decimal(6) where 0 < it <= 1
+
+const million = 1_000_000
+
+// The state's share can't be more than the value sold. `Ledger.register` refuses terms where it is.
+pub data Terms { sold: Amount, rate: Rate, owed_to_state: Amount = 0 }
+
+// The value that's expected to be neither redeemed nor owed to the state, rounded down to the cent.
+pub fn Terms.expected_breakage(self) -> Amount {
+  claim is_rounded_down(result.units, @exact_breakage(), million)
+
+  to_cents(@wide_breakage(), million)
+}
+
+// The breakage to have recognized once `redeemed` has been redeemed. That's the expected breakage
+// times redeemed value over expected redeemed value, capped at the expected breakage and rounded
+// down to the cent.
+pub fn Terms.target(self, redeemed: Amount) -> Amount {
+  claim @is_target(redeemed.units, result.units)
+
+  if @is_reached_by(redeemed) { return @expected_breakage() }
+
+  // The expected redeemed value is sold × rate. Dividing by one and then the other, and rounding
+  // down each time, gives the same answer as dividing by their product.
+  scaled = share_of(@wide_breakage(), u64(redeemed.units), u64(@sold.units))
+  prove @exact_breakage() * redeemed.units <= @sold.units * million * redeemed.units
+  prove scaled.value() <= million * redeemed.units
+  prove scaled.value() <= @sold.units * @rate.units
+  prove scaled.value() <= Int.max_value() * @rate.units
+  to_cents(scaled, u64(@rate.units))
+}
+
+fn Terms.is_reached_by(self, redeemed: Amount) -> Bool {
+  claim result == (redeemed.units * million >= @exact_redemptions())
+
+  expected = u128.mul_wide(u64(@sold.units), u64(@rate.units))
+  u128.mul_wide(u64(redeemed.units), million) >= expected
+}
+
+// The expected breakage in millionths of a cent.
+fn Terms.wide_breakage(self) -> U128 {
+  claim result.value() == @exact_breakage()
+
+  unredeemed = u128.mul_wide(u64(@sold.units), u64(million - @rate.units))
+  owed = u128.mul_wide(u64(@owed_to_state.units), million)
+
+  // If the state is owed all that's expected to go unredeemed, there's no breakage.
+  unredeemed.checked_sub(owed) else u128.zero
+}
+
+// Returns value × part / whole, rounded down. The plain product can need 146 bits, so the value is
+// split into a multiple of `whole` and what's left over, whose products both fit in 128.
+fn share_of(value: U128, part: u64, whole: u64) -> U128 {
+  proved require part < whole
+  claim is_rounded_down(result.value(), value.value() * part, whole)
+
+  (multiple, left_over) = divide(value, whole)
+  (left_over_share, _) = divide(u128.mul_wide(left_over.low, part), whole)
+  prove left_over.low == left_over.value()
+  prove multiple.value() * part <= multiple.value() * whole
+  prove left_over_share.value() * whole <= left_over.value() * whole
+  prove left_over_share.value() <= left_over.value()
+  multiple.checked_mul(U128 { low: part })?.checked_add(left_over_share)
+    else panic("a share is no more than the value")
+}
+
+fn to_cents(numerator: U128, denominator: u64) -> Amount {
+  proved require denominator > 0 and numerator.value() <= Int.max_value() * denominator
+  claim is_rounded_down(result.units, numerator.value(), denominator)
+
+  (cents, _) = divide(numerator, denominator)
+  Money.units(Int(cents.low))
+}
+
+// Returns the quotient and the remainder.
+fn divide(value: U128, divisor: u64) -> (U128, U128) {
+  proved require divisor > 0
+  claim result.0.value() * divisor + result.1.value() == value.value()
+    and result.1.value() < divisor
+
+  value.divmod(U128 { low: divisor }) else panic("the divisor isn't zero")
+}
+
+// The claims are written in terms of these definitions, whose arithmetic is unbounded.
+
+// The expected redeemed value, in millionths of a cent.
+pub spec fn Terms.exact_redemptions(self) -> Int { @sold.units * @rate.units }
+
+// The expected breakage, in millionths of a cent.
+pub spec fn Terms.exact_breakage(self) -> Int {
+  max((@sold.units - @owed_to_state.units) * 1_000_000 - @exact_redemptions(), 0)
+}
+
+// Whether `cents` is the exact target, rounded down, after `redeemed` cents of redemptions.
+pub spec fn Terms.is_target(self, redeemed: Int, cents: Int) -> Bool {
+  if redeemed * 1_000_000 >= @exact_redemptions() {
+    is_rounded_down(cents, @exact_breakage(), 1_000_000)
+  } else {
+    is_rounded_down(cents, @exact_breakage() * redeemed, @exact_redemptions())
+  }
+}
+
+pub spec fn is_rounded_down(whole: Int, numerator: Int, denominator: Int) -> Bool {
+  whole * denominator <= numerator < (whole + 1) * denominator
+}
