@@ -30,6 +30,8 @@ pub fn Terms.expected_breakage(self) -> Amount {
 // down to the cent.
 pub fn Terms.target(self, redeemed: Amount) -> Amount {
   claim @is_target(redeemed.units, result.units)
+  claim result <= @expected_breakage()
+  claim if redeemed == 0 { result == 0 }
 
   if @is_reached_by(redeemed) { return @expected_breakage() }
 
@@ -92,6 +94,12 @@ fn divide(value: U128, divisor: u64) -> (U128, U128) {
     and result.1.value() < divisor
 
   value.divmod(U128 { low: divisor }) else panic("the divisor isn't zero")
+}
+
+pub proof fn target_rises_with_redemptions(terms: Terms, less: Amount, more: Amount) {
+  require less <= more
+
+  claim terms.target(less) <= terms.target(more)
 }
 
 // The claims are written in terms of these definitions, whose arithmetic is unbounded.

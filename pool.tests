@@ -1,0 +1,42 @@
+const january = YearMonth { year: 2027, month: 1 }
+const usual = Terms { sold: 1000, rate: 0.8, owed_to_state: 50 }
+
+fn day(n: Int) -> Date {
+  january.first_day().plus_days(n - 1) else panic("that's a date")
+}
+
+test "a redemption recognizes its share of the breakage" {
+  var pool = open_pool(january, usual)
+  _ = pool.redeem(day(1), 400)
+  expect pool.redeem(day(2), 80)
+    == Entry { pool: january, date: day(2), kind: :recognition, amount: 15, cumulative: 90 }
+  expect pool.redeemed == 480 and pool.recognized == 90
+}
+
+test "fractions of a cent add up, and aren't lost" {
+  var pool = open_pool(january, Terms { sold: 1, rate: 0.75 })
+  var amounts = List<Money>()
+  for n in 1..=75 { amounts.push(pool.redeem(day(n), 0.01).amount) }
+  expect amounts[..6] == [0, 0, 0.01, 0, 0, 0.01]
+  expect amounts.sum() == 0.25
+}
+
+test "redemptions beyond the expected total recognize nothing more" {
+  var pool = open_pool(january, usual)
+  expect pool.redeem(day(1), 810).amount == 150
+  expect pool.redeem(day(2), 190).amount == 0
+  expect pool.redeem(day(3), 0.01) fails :redeemed_more_than_sold(january)
+}
+
+test "a pool's entries are in order of date, from its month of issue" {
+  var pool = open_pool(january, usual)
+  expect pool.redeem(day(0), 1) fails :backdated(january, day(1))
+  _ = pool.redeem(day(5), 1)
+  expect pool.redeem(day(4), 1) fails :backdated(january, day(5))
+}
+
+test "the state can't be owed more than was sold" {
+  expect open_pool(january, Terms { ..usual, owed_to_state: 1000.01 }) fails :owed_more_than_sold(
+    january
+  )
+}
