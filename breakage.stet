@@ -6,7 +6,9 @@ pub module
 must be proved
 must not panic
 
-import ./pool
+import time { Date, YearMonth }
+
+import ./pool { open_pool }
 import ./refusal
 import ./terms
 
@@ -18,3 +20,150 @@ pub type Pool = pool.Pool
 pub type Entry = pool.Entry
 pub type EntryKind = pool.EntryKind
 pub type Refusal = refusal.Refusal
+
+// Value that was redeemed from the cards issued in one month.
+pub data Redemption { pool: YearMonth, amount: Amount }
+
+// All of a retailer's pools, by month of issue.
+pub type Ledger {
+  pub readonly pools: Map<YearMonth, Pool>,
+  pub readonly last_posted: Date?,  // The latest day that was given to `post_day`.
+}
+  claim every month, each in @pools { each.month == month }
+
+pub fn Ledger.new() -> Ledger {
+  claim result.pools.is_empty() and result.last_posted is none
+
+  Ledger { pools: Map(), last_posted: none }
+}
+
+// Adds the pool of cards that were issued in a month.
+pub fn Ledger.register(edit self, month: YearMonth, terms: Terms) fails Refusal {
+  claim fails == ((old @pools).has(month) or terms.owed_to_state > terms.sold)
+  claim if fails { identical(self, old self) }
+  claim if succeeds {
+    @pools.get(month) is some(added)
+      and added.terms == terms
+      and added.redeemed == 0
+      and added.recognized == 0
+  }
+
+  claim @changes_only(month, old self)
+
+  if @pools.has(month) { fail :already_registered(month) }
+  @pools[month] = open_pool(month, terms)
+}
+
+// Posts all of one day's redemptions, and returns an entry for each pool that they name, in the
+// order that they first name it. Each day has to be later than the last, so none is counted twice.
+pub fn Ledger.post_day(edit self, date: Date, redemptions: [Redemption]) -> List<Entry>
+    fails Refusal {
+  claim if fails { identical(self, old self) }
+  claim succeeds == (old self).accepts_day(date, redemptions)
+  claim if succeeds { @last_posted == date }
+  claim every month: YearMonth { @pools.has(month) == (old @pools).has(month) }
+  claim if succeeds {
+    every month, before in old @pools {
+      @pools[month].terms == before.terms
+        and @pools[month].redeemed.units
+          == before.redeemed.units + redeemed_from(month, redemptions)
+    }
+  }
+
+  claim if succeeds {
+    every month: YearMonth {
+      @recognized_by(month) == (old self).recognized_by(month) + posted_to(month, result)
+    }
+  }
+
+  claim if succeeds {
+    every entry in result { entry.kind == :recognition and entry.amount >= 0 }
+  }
+
+  if @last_posted is some(last) and date <= last { fail :day_not_after(last) }
+
+  // The work is done on a copy, so that one bad line leaves the whole day unposted.
+  var pools = copy @pools, entries = List<Entry>()
+  totals = totals_by_pool(redemptions)
+  for month, total in totals {
+    invariant every key, _ in totals { _rest.has(key) or @pools.has(key) }
+    invariant every key, before in @pools {
+      pools.get(key) is some(now)
+        and if totals.has(key) and not _rest.has(key) {
+          before.accepts(date)
+            and now.terms == before.terms
+            and now.redeemed == before.redeemed + totals[key]
+        } else {
+          now == before
+        }
+    }
+
+    edit found = pools.get(month) else fail :unknown_pool(month)
+    entries.push(found.redeem(date, total))
+  }
+
+  prove every line in redemptions { totals.has(line.pool) }
+  self = Ledger { pools, last_posted: date }
+  entries
+}
+
+fn totals_by_pool(redemptions: [Redemption]) -> Map<YearMonth, Amount> fails Refusal {
+  claim if succeeds {
+    every month: YearMonth {
+      (result.get(month) else 0).units == redeemed_from(month, redemptions)
+    }
+  }
+
+  claim if succeeds {
+    every month: YearMonth {
+      result.has(month) == redemptions.any(line => line.pool == month)
+    }
+  }
+
+  claim if fails {
+    any line in redemptions { redeemed_from(line.pool, redemptions) > Int.max_value() }
+  }
+
+  var totals = Map<YearMonth, Amount>()
+  for at, line in redemptions {
+    invariant every month: YearMonth {
+      (totals.get(month) else 0).units == redeemed_from(month, redemptions[..at])
+    }
+
+    so_far: Money = totals.get(line.pool) else 0
+
+    // No pool can have sold as much as a total that overflows.
+    totals[line.pool] =
+      so_far.checked_add(line.amount) else fail :redeemed_more_than_sold(line.pool)
+  }
+
+  totals
+}
+
+// The claims are written in terms of these definitions. Their amounts are in cents.
+
+pub spec fn redeemed_from(month: YearMonth, redemptions: [Redemption]) -> Int {
+  redemptions.sum(line => if line.pool == month { line.amount.units } else { 0 })
+}
+
+pub spec fn posted_to(month: YearMonth, entries: [Entry]) -> Int {
+  entries.sum(entry => if entry.pool == month { entry.amount.units } else { 0 })
+}
+
+pub spec fn Ledger.accepts_day(self, date: Date, redemptions: [Redemption]) -> Bool {
+  (if @last_posted is some(last) { date > last }) and every line in redemptions {
+    @pools.get(line.pool) is some(found)
+      and found.accepts(date)
+      and found.redeemed.units + redeemed_from(line.pool, redemptions) <= found.terms.sold.units
+  }
+}
+
+pub spec fn Ledger.recognized_by(self, month: YearMonth) -> Int {
+  if @pools.get(month) is some(found) { found.recognized.units } else { 0 }
+}
+
+pub spec fn Ledger.changes_only(self, month: YearMonth, before: Ledger) -> Bool {
+  @last_posted == before.last_posted and every other: YearMonth {
+    other == month or @pools.get(other) == before.pools.get(other)
+  }
+}

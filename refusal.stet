@@ -3,16 +3,22 @@
 import time { Date, YearMonth }
 
 pub type Refusal =
+  | already_registered(YearMonth)
+  | unknown_pool(YearMonth)
   | owed_more_than_sold(YearMonth)
   | redeemed_more_than_sold(YearMonth)
   | backdated(YearMonth, earliest: Date)
+  | day_not_after(last_posted: Date)
 
 Refusal is Shown {
   fn text(self) -> Text {
     match self {
+      :already_registered(month) => "pool {month} is already registered"
+      :unknown_pool(month) => "pool {month} isn't registered"
       :owed_more_than_sold(month) => "pool {month} can't owe the state more than was sold"
       :redeemed_more_than_sold(month) => "pool {month} can't have more redeemed than was sold"
       :backdated(month, earliest) => "pool {month} can't take anything dated before {earliest}"
+      :day_not_after(last_posted) => "redemptions are already posted through {last_posted}"
     }
   }
 }
