@@ -140,6 +140,21 @@ fn totals_by_pool(redemptions: [Redemption]) -> Map<YearMonth, Amount> fails Ref
   totals
 }
 
+// Changes a pool's expected redemption rate, and returns the entry that brings it to its new
+// target. A lower rate means more breakage, and so a catch-up. A higher one means a reversal.
+pub fn Ledger.revise(edit self, month: YearMonth, date: Date, rate: Rate) -> Entry fails Refusal {
+  claim succeeds == ((old @pools).get(month) is some(before) and before.accepts(date))
+  claim if fails { self == old self }
+  claim if succeeds {
+    result.records_revision((old @pools)[month], @pools[month], rate) and result.date == date
+  }
+
+  claim @changes_only(month, old self)
+
+  edit found = @pools.get(month) else fail :unknown_pool(month)
+  found.revise(date, rate)
+}
+
 // The claims are written in terms of these definitions. Their amounts are in cents.
 
 pub spec fn redeemed_from(month: YearMonth, redemptions: [Redemption]) -> Int {

@@ -53,3 +53,36 @@ test "one bad line leaves the whole day unposted" {
   expect ledger == two_pools()
   expect ledger.post_day(day(1), [good])[0].amount == 75
 }
+
+test "a lower rate posts a catch-up, and later days use it" {
+  var ledger = two_pools()
+  _ = ledger.post_day(day(1), [line(january, 400)])
+  expect ledger.revise(january, day(1), 0.5)
+    == Entry { pool: january, date: day(1), kind: :catch_up, amount: 285, cumulative: 360 }
+  expect ledger.post_day(day(2), [line(january, 100)])[0].amount == 90
+  expect ledger.pools[february] == two_pools().pools[february]
+}
+
+test "a higher rate posts a reversal" {
+  var ledger = two_pools()
+  _ = ledger.post_day(day(1), [line(january, 400)])
+  expect ledger.revise(january, day(2), 0.9)
+    == Entry { pool: january, date: day(2), kind: :reversal, amount: -52.78, cumulative: 22.22 }
+
+  // The state is now owed more than is expected to go unredeemed.
+  expect ledger.revise(january, day(3), 0.96).cumulative == 0
+}
+
+test "a revision that moves no revenue still gives an entry" {
+  var ledger = two_pools()
+  (rate, kind): (Rate, EntryKind) = each((0.7, :catch_up), (0.8, :catch_up), (0.9, :reversal))
+  entry = ledger.revise(january, day(1), rate)
+  expect entry.kind == kind and entry.amount == 0
+}
+
+test "a revision needs a pool, and can't be backdated" {
+  var ledger = two_pools()
+  _ = ledger.post_day(day(2), [line(january, 400)])
+  expect ledger.revise(march, day(2), 0.5) fails :unknown_pool(march)
+  expect ledger.revise(january, day(1), 0.5) fails :backdated(january, day(2))
+}

@@ -3,7 +3,7 @@
 import time { Date, YearMonth }
 
 import ./refusal { Refusal }
-import ./terms { Amount, Money, Terms }
+import ./terms { Amount, Money, Rate, Terms }
 
 pub type Pool {
   pub readonly month: YearMonth,
@@ -15,7 +15,10 @@ pub type Pool {
   claim @redeemed <= @terms.sold and @terms.owed_to_state <= @terms.sold
   claim @recognized == @terms.target(@redeemed)
 
-pub type EntryKind = recognition
+pub type EntryKind =
+  | recognition  // For a day's redemptions. Its amount is zero or more.
+  | catch_up     // For a revised rate that didn't lower the expected breakage. Zero or more.
+  | reversal     // For a revised rate that lowered the expected breakage. Zero or less.
 
 // One posting of breakage revenue.
 pub data Entry {
@@ -54,6 +57,24 @@ internal fn Pool.redeem(edit self, date: Date, amount: Amount) -> Entry fails Re
   @post(date, :recognition, @terms, @redeemed + amount)
 }
 
+internal fn Pool.revise(edit self, date: Date, rate: Rate) -> Entry fails Refusal {
+  claim succeeds == (old self).accepts(date)
+  claim if fails { self == old self }
+  claim if succeeds {
+    result.records_revision(old self, self, rate) and result.date == date
+  }
+
+  @check_accepts(date)
+  revised = Terms { ..@terms, rate }
+  if revised.expects_less_than(@terms) {
+    proof terms.target_follows_the_estimate(revised, @terms, @redeemed)
+    @post(date, :reversal, revised, @redeemed)
+  } else {
+    proof terms.target_follows_the_estimate(@terms, revised, @redeemed)
+    @post(date, :catch_up, revised, @redeemed)
+  }
+}
+
 fn Pool.check_accepts(self, date: Date) fails Refusal {
   if date < @as_of { fail :backdated(@month, @as_of) }
 }
@@ -78,4 +99,16 @@ pub spec fn Entry.records(self, before: Pool, after: Pool) -> Bool {
     and @date == after.as_of
     and @amount == after.recognized - before.recognized
     and @cumulative == after.recognized
+}
+
+// Whether this entry posts a change of rate and nothing else, with the right kind and sign.
+pub spec fn Entry.records_revision(self, before: Pool, after: Pool, rate: Rate) -> Bool {
+  @records(before, after)
+    and after.terms == Terms { ..before.terms, rate }
+    and after.redeemed == before.redeemed
+    and if after.terms.exact_breakage() < before.terms.exact_breakage() {
+      @kind == :reversal and @amount <= 0
+    } else {
+      @kind == :catch_up and @amount >= 0
+    }
 }

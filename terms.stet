@@ -45,6 +45,13 @@ pub fn Terms.target(self, redeemed: Amount) -> Amount {
   to_cents(scaled, u64(@rate.units))
 }
 
+// Whether these terms expect less breakage than `other` does, even by a fraction of a cent.
+internal fn Terms.expects_less_than(self, other: Terms) -> Bool {
+  claim result == (@exact_breakage() < other.exact_breakage())
+
+  @wide_breakage() < other.wide_breakage()
+}
+
 fn Terms.is_reached_by(self, redeemed: Amount) -> Bool {
   claim result == (redeemed.units * million >= @exact_redemptions())
 
@@ -100,6 +107,13 @@ pub proof fn target_rises_with_redemptions(terms: Terms, less: Amount, more: Amo
   require less <= more
 
   claim terms.target(less) <= terms.target(more)
+}
+
+pub proof fn target_follows_the_estimate(low: Terms, high: Terms, redeemed: Amount) {
+  require low.sold == high.sold and low.owed_to_state == high.owed_to_state
+  require low.exact_breakage() <= high.exact_breakage()
+
+  claim low.target(redeemed) <= high.target(redeemed)
 }
 
 // The claims are written in terms of these definitions, whose arithmetic is unbounded.
