@@ -19,6 +19,7 @@ pub type Terms = terms.Terms
 pub type Pool = pool.Pool
 pub type Entry = pool.Entry
 pub type EntryKind = pool.EntryKind
+pub type Closing = pool.Closing
 pub type Refusal = refusal.Refusal
 
 // Value that was redeemed from the cards issued in one month.
@@ -153,6 +154,21 @@ pub fn Ledger.revise(edit self, month: YearMonth, date: Date, rate: Rate) -> Ent
 
   edit found = @pools.get(month) else fail :unknown_pool(month)
   found.revise(date, rate)
+}
+
+// Closes a pool for good, and reports what remains of it. This posts no revenue.
+pub fn Ledger.close(edit self, month: YearMonth, date: Date) -> Closing fails Refusal {
+  claim succeeds
+    == ((old @pools).get(month) is some(before) and before.accepts(date) and before.excess() == 0)
+  claim if fails { self == old self }
+  claim if succeeds {
+    result.reports((old @pools)[month], @pools[month]) and result.date == date
+  }
+
+  claim @changes_only(month, old self)
+
+  edit found = @pools.get(month) else fail :unknown_pool(month)
+  found.close(date)
 }
 
 // The claims are written in terms of these definitions. Their amounts are in cents.

@@ -86,3 +86,49 @@ test "a revision needs a pool, and can't be backdated" {
   expect ledger.revise(march, day(2), 0.5) fails :unknown_pool(march)
   expect ledger.revise(january, day(1), 0.5) fails :backdated(january, day(2))
 }
+
+test "closing reports the remainder, and recognizes none of it" {
+  var ledger = two_pools()
+  _ = ledger.post_day(day(1), [line(january, 720)])
+  expect ledger.close(january, day(9)) == Closing {
+    pool: january,
+    date: day(9),
+    sold: 1000,
+    redeemed: 720,
+    recognized: 135,
+    owed_to_state: 50,
+    remainder: 95,
+    unrecognized_breakage: 15,
+  }
+}
+
+test "a closed pool takes nothing more" {
+  var ledger = two_pools()
+  _ = ledger.close(january, day(1))
+  expect ledger.post_day(day(2), [line(january, 1)]) fails :closed(january)
+  expect ledger.revise(january, day(2), 0.5) fails :closed(january)
+  expect ledger.close(january, day(2)) fails :closed(january)
+  expect ledger.register(january, Terms { sold: 5, rate: 0.5 }) fails :already_registered(january)
+  expect ledger.post_day(day(2), [line(february, 90)])[0].amount == 10
+}
+
+test "a pool that outran its estimate closes only once the excess is reversed" {
+  var ledger = two_pools()
+  [entry] = ledger.post_day(day(1), [line(january, 900)]) else panic("one pool was named")
+  expect entry.cumulative == 150 and entry.excess == 100
+  expect ledger.close(january, day(2)) fails :overrecognized(january, 100)
+
+  expect ledger.pools[january].actual_rate() == 0.9
+  reversal = ledger.revise(january, day(2), 0.9)
+  expect reversal.amount == -100 and reversal.excess == 0
+  closing = ledger.close(january, day(2))
+  expect closing.recognized == 50 and closing.owed_to_state == 50 and closing.remainder == 0
+}
+
+test "if less is left than the state was owed, it gets all of that" {
+  var ledger = two_pools()
+  expect ledger.post_day(day(1), [line(january, 980)])[0].excess == 150
+  _ = ledger.revise(january, day(2), 0.98)
+  closing = ledger.close(january, day(2))
+  expect closing.recognized == 0 and closing.owed_to_state == 20 and closing.remainder == 0
+}

@@ -10,10 +10,14 @@ pub type Pool {
   pub readonly terms: Terms,
   pub readonly redeemed: Amount,
   pub readonly recognized: Amount,
-  pub readonly as_of: Date,  // The date of the latest entry, or else the first day of the month.
+  pub readonly as_of: Date,  // Of its closing or latest entry, or else the first day of the month.
+  pub readonly is_closed: Bool,
 }
   claim @redeemed <= @terms.sold and @terms.owed_to_state <= @terms.sold
   claim @recognized == @terms.target(@redeemed)
+  claim if @is_closed {
+    @recognized <= max(@terms.sold - @redeemed - @terms.owed_to_state, 0)
+  }
 
 pub type EntryKind =
   | recognition  // For a day's redemptions. Its amount is zero or more.
@@ -27,15 +31,57 @@ pub data Entry {
   kind: EntryKind,
   amount: Money,
   cumulative: Amount,  // All that the pool has recognized, including this entry.
+  excess: Amount = 0,  // See `Pool.excess`. If it isn't zero, the pool's rate needs revising.
 }
+
+// Where a closed pool's value went. The four amounts after `sold` add up to it.
+pub data Closing {
+  pool: YearMonth,
+  date: Date,
+  sold: Amount,
+  redeemed: Amount,
+  recognized: Amount,
+  owed_to_state: Amount,  // As registered, or all that's unredeemed if that's less.
+  remainder: Amount,
+  unrecognized_breakage: Amount,  // The part of the remainder that was expected breakage.
+}
+
+// The recognized revenue that the unredeemed value no longer covers, once the state's share is set
+// aside. There's only any if customers have redeemed more than was expected.
+pub fn Pool.excess(self) -> Amount {
+  claim result == max(@recognized - max(@terms.sold - @redeemed - @terms.owed_to_state, 0), 0)
+
+  unredeemed: Money = @terms.sold - @redeemed
+  max(@recognized - (unredeemed - @state_share()), 0)
+}
+
+// The share of the value sold that's been redeemed, rounded up, or none if nothing has been.
+// Revising the pool to this rate reverses any excess.
+pub fn Pool.actual_rate(self) -> Rate? {
+  claim (result is none) == (@redeemed == 0)
+  claim if result is some(rate) {
+    (rate.units - 1) * @terms.sold.units
+      < @redeemed.units * 1_000_000
+      <= rate.units * @terms.sold.units
+  }
+
+  if @redeemed == 0 { return none }
+  terms.rate_covering(@redeemed, @terms.sold)
+}
+
+// A card that's been redeemed isn't unclaimed property, so the state is never owed more than is
+// left.
+fn Pool.state_share(self) -> Amount { min(@terms.owed_to_state, @terms.sold - @redeemed) }
 
 internal fn open_pool(month: YearMonth, terms: Terms) -> Pool fails Refusal {
   claim fails == (terms.owed_to_state > terms.sold)
   claim if succeeds { result.month == month and result.terms == terms }
-  claim if succeeds { result.redeemed == 0 and result.recognized == 0 }
+  claim if succeeds {
+    result.redeemed == 0 and result.recognized == 0 and not result.is_closed
+  }
 
   if terms.owed_to_state > terms.sold { fail :owed_more_than_sold(month) }
-  Pool { month, terms, redeemed: 0, recognized: 0, as_of: month.first_day() }
+  Pool { month, terms, redeemed: 0, recognized: 0, as_of: month.first_day(), is_closed: false }
 }
 
 internal fn Pool.redeem(edit self, date: Date, amount: Amount) -> Entry fails Refusal {
@@ -75,22 +121,47 @@ internal fn Pool.revise(edit self, date: Date, rate: Rate) -> Entry fails Refusa
   }
 }
 
+internal fn Pool.close(edit self, date: Date) -> Closing fails Refusal {
+  claim succeeds == ((old self).accepts(date) and (old self).excess() == 0)
+  claim if fails { self == old self }
+  claim if succeeds { result.reports(old self, self) and result.date == date }
+
+  @check_accepts(date)
+
+  // A closed pool can't be revised, so an excess would stay recognized for good.
+  if @excess() > 0 { fail :overrecognized(@month, @excess()) }
+
+  self = Pool { ..self, as_of: date, is_closed: true }
+  Closing {
+    pool: @month,
+    date,
+    sold: @terms.sold,
+    redeemed: @redeemed,
+    recognized: @recognized,
+    owed_to_state: @state_share(),
+    remainder: @terms.sold - @redeemed - @state_share() - @recognized,
+    unrecognized_breakage: @terms.expected_breakage() - @recognized,
+  }
+}
+
 fn Pool.check_accepts(self, date: Date) fails Refusal {
+  if @is_closed { fail :closed(@month) }
   if date < @as_of { fail :backdated(@month, @as_of) }
 }
 
 // Every entry is the difference between two rounded targets, and is never rounded itself. That's
 // what keeps entries from drifting.
 fn Pool.post(edit self, date: Date, kind: EntryKind, new_terms: Terms, redeemed: Amount) -> Entry {
+  proved require not @is_closed
   proved require redeemed <= new_terms.sold and new_terms.owed_to_state <= new_terms.sold
 
   recognized = new_terms.target(redeemed)
   amount: Money = recognized - @recognized
   self = Pool { ..self, terms: new_terms, redeemed, recognized, as_of: date }
-  Entry { pool: @month, date, kind, amount, cumulative: recognized }
+  Entry { pool: @month, date, kind, amount, cumulative: recognized, excess: @excess() }
 }
 
-pub spec fn Pool.accepts(self, date: Date) -> Bool { date >= @as_of }
+pub spec fn Pool.accepts(self, date: Date) -> Bool { not @is_closed and date >= @as_of }
 
 // Whether this entry posts exactly the change in a pool's recognized revenue.
 pub spec fn Entry.records(self, before: Pool, after: Pool) -> Bool {
@@ -99,6 +170,8 @@ pub spec fn Entry.records(self, before: Pool, after: Pool) -> Bool {
     and @date == after.as_of
     and @amount == after.recognized - before.recognized
     and @cumulative == after.recognized
+    and @excess == after.excess()
+    and not after.is_closed
 }
 
 // Whether this entry posts a change of rate and nothing else, with the right kind and sign.
@@ -111,4 +184,20 @@ pub spec fn Entry.records_revision(self, before: Pool, after: Pool, rate: Rate) 
     } else {
       @kind == :catch_up and @amount >= 0
     }
+}
+
+// Whether this report accounts for all of a pool's value, and closing it moved none.
+pub spec fn Closing.reports(self, before: Pool, after: Pool) -> Bool {
+  after.is_closed
+    and after.as_of == @date
+    and after.terms == before.terms
+    and after.redeemed == before.redeemed
+    and @pool == before.month
+    and @pool == after.month
+    and @sold == before.terms.sold
+    and @redeemed == before.redeemed
+    and @recognized == before.recognized
+    and @owed_to_state == min(before.terms.owed_to_state, @sold - @redeemed)
+    and @redeemed + @recognized + @owed_to_state + @remainder == @sold
+    and @recognized + @unrecognized_breakage == before.terms.expected_breakage()
 }

@@ -40,3 +40,12 @@ test "the state can't be owed more than was sold" {
     january
   )
 }
+
+test "the actual rate is rounded up" {
+  var pool = open_pool(january, Terms { sold: 3, rate: 0.5 })
+  expect pool.actual_rate() is none
+  _ = pool.redeem(day(1), 1)
+  expect pool.actual_rate() == 0.333334
+  _ = pool.redeem(day(2), 2)
+  expect pool.actual_rate() == 1
+}

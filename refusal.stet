@@ -2,6 +2,8 @@
 
 import time { Date, YearMonth }
 
+import ./terms { Amount }
+
 pub type Refusal =
   | already_registered(YearMonth)
   | unknown_pool(YearMonth)
@@ -9,6 +11,8 @@ pub type Refusal =
   | redeemed_more_than_sold(YearMonth)
   | backdated(YearMonth, earliest: Date)
   | day_not_after(last_posted: Date)
+  | closed(YearMonth)
+  | overrecognized(YearMonth, excess: Amount)
 
 Refusal is Shown {
   fn text(self) -> Text {
@@ -19,6 +23,9 @@ Refusal is Shown {
       :redeemed_more_than_sold(month) => "pool {month} can't have more redeemed than was sold"
       :backdated(month, earliest) => "pool {month} can't take anything dated before {earliest}"
       :day_not_after(last_posted) => "redemptions are already posted through {last_posted}"
+      :closed(month) => "pool {month} is closed"
+      :overrecognized(month, excess) =>
+        "pool {month} can't close until a higher rate reverses {excess} of revenue"
     }
   }
 }

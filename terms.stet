@@ -45,6 +45,15 @@ pub fn Terms.target(self, redeemed: Amount) -> Amount {
   to_cents(scaled, u64(@rate.units))
 }
 
+// The lowest rate at which `redeemed` is no more than was expected.
+internal fn rate_covering(redeemed: Amount, sold: Amount) -> Rate {
+  proved require 0 < redeemed <= sold
+  claim (result.units - 1) * sold.units < redeemed.units * million <= result.units * sold.units
+
+  (millionths, left_over) = divide(u128.mul_wide(u64(redeemed.units), million), u64(sold.units))
+  Rate.units(Int(millionths.low) + if left_over == u128.zero { 0 } else { 1 })
+}
+
 // Whether these terms expect less breakage than `other` does, even by a fraction of a cent.
 internal fn Terms.expects_less_than(self, other: Terms) -> Bool {
   claim result == (@exact_breakage() < other.exact_breakage())
