@@ -1,0 +1,68 @@
+// The rules that hold for every pool, and across any number of calls. This file is only here for
+// its proofs, and the package's users can't import it.
+
+import time { Date, YearMonth }
+
+import ./breakage { Entry, Ledger, Pool, Rate, Redemption, Terms, posted_to }
+
+pub type Step =
+  | register(YearMonth, Terms)
+  | post_day(Date, List<Redemption>)
+  | revise(YearMonth, Date, Rate)
+  | close(YearMonth, Date)
+
+// Takes any steps, skips those that are refused, and returns every entry that was posted.
+pub fn journal_of(edit ledger: Ledger, steps: [Step]) -> List<Entry> {
+  proved require ledger.pools.is_empty()
+
+  // Entries never drift: each pool's add up to its exact target, rounded down.
+  claim every month, pool in ledger.pools {
+    pool.terms.is_target(pool.redeemed.units, posted_to(month, result))
+  }
+
+  // Only a reversal takes revenue back.
+  claim every entry in result { entry.amount >= 0 or entry.kind == :reversal }
+
+  var journal = List<Entry>()
+  for step in steps {
+    invariant every month: YearMonth { posted_to(month, journal) == ledger.recognized_by(month) }
+    invariant every entry in journal { entry.amount >= 0 or entry.kind == :reversal }
+
+    match step {
+      :register(month, terms) => ledger.register(month, terms) catch _ { continue }
+      :post_day(date, lines) => journal.extend(ledger.post_day(date, lines) catch _ { continue })
+      :revise(month, date, rate) =>
+        journal.push(ledger.revise(month, date, rate) catch _ { continue })
+      :close(month, date) => _ = ledger.close(month, date) catch _ { continue }
+    }
+  }
+
+  journal
+}
+
+pub proof fn breakage_is_capped_and_reached(pool: Pool) {
+  claim pool.recognized.units * 1_000_000 <= pool.terms.exact_breakage()
+  claim if pool.redeemed.units * 1_000_000 >= pool.terms.exact_redemptions() {
+    pool.recognized == pool.terms.expected_breakage()
+  }
+}
+
+// These are about the harm, and don't use the formula. Revenue never comes out of the state's
+// share, nor out of what customers have spent, as long as they've spent no more than was expected.
+pub proof fn the_state_keeps_its_share(pool: Pool) {
+  claim pool.recognized + pool.terms.owed_to_state <= pool.terms.sold
+  claim if pool.is_closed
+      or pool.redeemed.units * 1_000_000 <= pool.terms.sold.units * pool.terms.rate.units {
+    pool.recognized == 0
+      or pool.recognized + pool.terms.owed_to_state + pool.redeemed <= pool.terms.sold
+  }
+}
+
+// No pool is ever stuck open, since revising it to its actual rate lets it close.
+pub fn settle(edit ledger: Ledger, month: YearMonth, date: Date) {
+  proved require ledger.pools.get(month) is some(pool) and pool.accepts(date)
+  claim succeeds
+
+  if ledger.pools[month].actual_rate() is some(rate) { _ = ledger.revise(month, date, rate) }
+  _ = ledger.close(month, date)
+}
