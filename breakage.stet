@@ -6,6 +6,7 @@ pub module
 must be proved
 must not panic
 
+import json { Json }
 import time { Date, YearMonth }
 
 import ./pool { open_pool }
@@ -31,6 +32,10 @@ pub type Ledger {
   pub readonly last_posted: Date?,  // The latest day that was given to `post_day`.
 }
   claim every month, each in @pools { each.month == month }
+
+// A ledger lasts for years, so its caller has to keep it between runs. Reading one back tests the
+// claims on Ledger and Pool, and fails if they don't hold.
+pub Ledger is Json
 
 pub fn Ledger.new() -> Ledger {
   claim result.pools.is_empty() and result.last_posted is none

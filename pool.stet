@@ -1,5 +1,6 @@
 // The gift cards that were issued in one month, and the revenue that's been recognized for them.
 
+import json { Json }
 import time { Date, YearMonth }
 
 import ./refusal { Refusal }
@@ -18,6 +19,8 @@ pub type Pool {
   claim if @is_closed {
     @recognized <= max(@terms.sold - @redeemed - @terms.owed_to_state, 0)
   }
+
+pub Pool is Json
 
 pub type EntryKind =
   | recognition  // For a day's redemptions. Its amount is zero or more.

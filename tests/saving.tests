@@ -1,0 +1,45 @@
+import json
+import time { Date, YearMonth }
+
+import breakage { Ledger, Redemption, Terms }
+
+const january = YearMonth { year: 2027, month: 1 }
+const first_day = Date { year: 2027, month: 1, day: 4 }
+const second_day = Date { year: 2027, month: 1, day: 5 }
+
+// Callers keep this text for years, so later versions have to go on reading it.
+const saved = `{"pools":{"2027-01":{"month":"2027-01","terms":{"sold":1000.00,"rate":0.800000,"owed_to_state":50.00},"redeemed":400.00,"recognized":75.00,"as_of":"2027-01-04","is_closed":false}},"last_posted":"2027-01-04"}`
+
+test "a saved ledger carries on where it left off" {
+  var ledger = Ledger.new()
+  ledger.register(january, Terms { sold: 1000, rate: 0.8, owed_to_state: 50 })
+  _ = ledger.post_day(first_day, [Redemption { pool: january, amount: 400 }])
+  expect json.encode(ledger) == saved
+
+  var restored = json.decode<Ledger>(saved)
+  expect restored.post_day(first_day, []) fails :day_not_after(first_day)
+  expect restored.post_day(second_day, [Redemption { pool: january, amount: 80 }])[0].cumulative
+    == 90
+}
+
+test "a saved ledger that breaks a rule is refused" {
+  (good, bad) = each(
+    (`"recognized":75.00`, `"recognized":75.01`),
+    (`"redeemed":400.00`, `"redeemed":-400.00`),
+    (`400.00,"recognized":75.00`, `1000.01,"recognized":150.00`),
+    (
+      `400.00,"recognized":75.00,"as_of":"2027-01-04","is_closed":false`,
+      `900.00,"recognized":150.00,"as_of":"2027-01-04","is_closed":true`,
+    ),
+    (`"rate":0.800000`, `"rate":0`),
+    (`"month":"2027-01"`, `"month":"2026-12"`),
+  )
+  expect json.decode<Ledger>(saved.replace(good, bad)) fails json.Error { .. }
+}
+
+test "a pool of any size reads back exactly" (terms: Terms) {
+  var ledger = Ledger.new()
+  ledger.register(january, Terms { ..terms, owed_to_state: min(terms.owed_to_state, terms.sold) })
+  _ = ledger.post_day(first_day, [Redemption { pool: january, amount: terms.sold.div(3, :down) }])
+  expect json.decode<Ledger>(json.encode(ledger)).pools == ledger.pools
+}
