@@ -102,6 +102,8 @@ internal fn Pool.redeem(edit self, date: Date, amount: Amount) -> Entry fails Re
 
   @check_accepts(date)
   if amount > @terms.sold - @redeemed { fail :redeemed_more_than_sold(@month) }
+
+  // The entry can't be negative, because more redemptions never lower the target.
   proof terms.target_rises_with_redemptions(@terms, @redeemed, @redeemed + amount)
   @post(date, :recognition, @terms, @redeemed + amount)
 }

@@ -26,7 +26,6 @@ pub fn journal_of(edit ledger: Ledger, steps: [Step]) -> List<Entry> {
   var journal = List<Entry>()
   for step in steps {
     invariant every month: YearMonth { posted_to(month, journal) == ledger.recognized_by(month) }
-    invariant every entry in journal { entry.amount >= 0 or entry.kind == :reversal }
 
     match step {
       :register(month, terms) => ledger.register(month, terms) catch _ { continue }

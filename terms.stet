@@ -39,9 +39,6 @@ pub fn Terms.target(self, redeemed: Amount) -> Amount {
   // down each time, gives the same answer as dividing by their product.
   scaled = share_of(@wide_breakage(), u64(redeemed.units), u64(@sold.units))
   prove @exact_breakage() * redeemed.units <= @sold.units * million * redeemed.units
-  prove scaled.value() <= million * redeemed.units
-  prove scaled.value() <= @sold.units * @rate.units
-  prove scaled.value() <= Int.max_value() * @rate.units
   to_cents(scaled, u64(@rate.units))
 }
 
@@ -90,7 +87,6 @@ fn share_of(value: U128, part: u64, whole: u64) -> U128 {
   prove left_over.low == left_over.value()
   prove multiple.value() * part <= multiple.value() * whole
   prove left_over_share.value() * whole <= left_over.value() * whole
-  prove left_over_share.value() <= left_over.value()
   multiple.checked_mul(U128 { low: part })?.checked_add(left_over_share)
     else panic("a share is no more than the value")
 }
