@@ -60,7 +60,7 @@ pub proof fn the_state_keeps_its_share(pool: Pool) {
 // No pool is ever stuck open, since revising it to its actual rate lets it close.
 pub fn settle(edit ledger: Ledger, month: YearMonth, date: Date) {
   proved require ledger.pools.get(month) is some(pool) and pool.accepts(date)
-  claim succeeds
+  claim succeeds and ledger.pools[month].is_closed
 
   if ledger.pools[month].actual_rate() is some(rate) { _ = ledger.revise(month, date, rate) }
   _ = ledger.close(month, date)
