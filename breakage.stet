@@ -35,7 +35,7 @@ pub type Ledger {
 
 // A ledger lasts for years, so its caller has to keep it between runs. Reading one back tests the
 // claims on Ledger and Pool, and fails if they don't hold.
-pub Ledger is Json
+pub Ledger is Json { is_saved = true }
 
 pub fn Ledger.new() -> Ledger {
   claim result.pools.is_empty() and result.last_posted is none
@@ -147,7 +147,7 @@ fn totals_by_pool(redemptions: [Redemption]) -> Map<YearMonth, Amount> fails Ref
 }
 
 // Changes a pool's expected redemption rate, and returns the entry that brings it to its new
-// target. A lower rate means more breakage, and so a catch-up. A higher one means a reversal.
+// target. That is a reversal if the expected breakage fell, which takes a higher rate.
 pub fn Ledger.revise(edit self, month: YearMonth, date: Date, rate: Rate) -> Entry fails Refusal {
   claim succeeds == ((old @pools).get(month) is some(before) and before.accepts(date))
   claim if fails { self == old self }
