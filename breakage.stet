@@ -15,6 +15,7 @@ import ./terms
 
 pub type Money = terms.Money
 pub type Amount = terms.Amount
+pub type Fraction = terms.Fraction
 pub type Rate = terms.Rate
 pub type Terms = terms.Terms
 pub type Pool = pool.Pool
@@ -22,6 +23,12 @@ pub type Entry = pool.Entry
 pub type EntryKind = pool.EntryKind
 pub type Closing = pool.Closing
 pub type Refusal = refusal.Refusal
+
+// Reads an amount such as "12.50". It's none if it's negative or isn't a whole number of cents.
+pub fn read_amount(text: Str) -> Amount? { Amount.of(try Money.read(text)) }
+
+// Reads a rate such as "0.925". It's none if it's out of range or needs more than six places.
+pub fn read_rate(text: Str) -> Rate? { Rate.of(try Fraction.read(text)) }
 
 // Value that was redeemed from the cards issued in one month.
 pub data Redemption { pool: YearMonth, amount: Amount }

@@ -132,3 +132,11 @@ test "if less is left than the state was owed, it gets all of that" {
   closing = ledger.close(january, day(2))
   expect closing.recognized == 0 and closing.owed_to_state == 20 and closing.remainder == 0
 }
+
+test "amounts and rates are read exactly, or not at all" {
+  expect read_amount("12.5") == 12.50 and read_amount("0") == 0
+  expect read_amount("92233720368547758.07")?.units == Int.max_value()
+  expect read_amount(each("", "-0.01", "1.005", "92233720368547758.08")) is none
+  expect read_rate("0.000001") == 0.000001 and read_rate("1") == 1
+  expect read_rate(each("", "0", "1.000001", "0.1234567", "80%")) is none
+}

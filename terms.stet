@@ -11,7 +11,8 @@ pub type Amount = Money where it >= 0
 
 // The share of the value sold that's expected to be redeemed. It can't be zero, since all of a
 // pool's breakage would then be due before anything had been redeemed.
-pub type Rate = Decimal(6) where 0 < it <= 1
+pub type Rate = Fraction where 0 < it <= 1
+pub type Fraction = Decimal(6)
 
 const million = 1_000_000
 
