@@ -22,4 +22,5 @@
 - Nothing on a pool can be dated before its month of issue or its latest entry. Dates aren't compared with today's, so a day that's posted with a future date blocks every day up to it.
 - An entry is returned even if its amount is zero. A pool that a day doesn't name gets none.
 - A revision that leaves the expected breakage the same is a catch-up of zero.
+- A saved ledger is refused unless some sequence of calls could have made it. One that was edited into another possible ledger, or an older copy, is read as it stands.
 - A closed pool's month can't be registered again.

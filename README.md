@@ -57,4 +57,4 @@ For pools of any size, and any sequence of calls:
 - A closing report adds up to the value sold, and any open pool can be closed after revising it to its actual rate.
 - The package never overflows or panics.
 
-Only tested: that a day gives one entry for each pool in the order named, which reason a refusal gives, reading amounts and rates from text, and that a saved ledger reads back the same. The tests also compare the ledger with a model in big integers. A ledger that's read from JSON is checked at run time, and refused if a pool's figures disagree with each other.
+Only tested: that a day gives one entry for each pool in the order named, which reason a refusal gives, reading amounts and rates from text, and that a saved ledger reads back the same. The tests also compare the ledger with a model in big integers. A ledger that's read from JSON is checked at run time, and refused if no calls could have made it.

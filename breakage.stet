@@ -39,6 +39,10 @@ pub type Ledger {
   pub readonly last_posted: Date?,  // The latest day that was given to `post_day`.
 }
   claim every month, each in @pools { each.month == month }
+  // Value is only redeemed by posting a day, which can't be before the pool's month of issue.
+  claim every month, each in @pools {
+    each.redeemed == 0 or (@last_posted is some(last) and last >= month.first_day())
+  }
 
 // A ledger lasts for years, so its caller has to keep it between runs. Reading one back tests the
 // claims on Ledger and Pool, and fails if they don't hold.

@@ -19,6 +19,7 @@ pub type Pool {
   claim if @is_closed {
     @recognized <= max(@terms.sold - @redeemed - @terms.owed_to_state, 0)
   }
+  claim @as_of >= @month.first_day()
 
 pub Pool is Json
 
@@ -157,7 +158,7 @@ fn Pool.check_accepts(self, date: Date) fails Refusal {
 // Every entry is the difference between two rounded targets, and is never rounded itself. That's
 // what keeps entries from drifting.
 fn Pool.post(edit self, date: Date, kind: EntryKind, new_terms: Terms, redeemed: Amount) -> Entry {
-  proved require not @is_closed
+  proved require @accepts(date)
   proved require redeemed <= new_terms.sold and new_terms.owed_to_state <= new_terms.sold
 
   recognized = new_terms.target(redeemed)

@@ -10,6 +10,11 @@ const second_day = Date { year: 2027, month: 1, day: 5 }
 // Callers keep this text for years, so later versions have to go on reading it.
 const saved = `{"pools":{"2027-01":{"month":"2027-01","terms":{"sold":1000.00,"rate":0.800000,"owed_to_state":50.00},"redeemed":400.00,"recognized":75.00,"as_of":"2027-01-04","is_closed":false}},"last_posted":"2027-01-04"}`
 
+fn complaint_about(text: Str) -> Text {
+  _ = json.decode<Ledger>(text) catch e { return "{e}" }
+  "none"
+}
+
 test "a saved ledger carries on where it left off" {
   var ledger = Ledger.new()
   ledger.register(january, Terms { sold: 1000, rate: 0.8, owed_to_state: 50 })
@@ -35,6 +40,20 @@ test "a saved ledger that breaks a rule is refused" {
     (`"month":"2027-01"`, `"month":"2026-12"`),
   )
   expect json.decode<Ledger>(saved.replace(good, bad)) fails json.Error { .. }
+}
+
+test "a saved ledger can't have redemptions without a day that posted them" {
+  forgetful = saved.replace(
+    `,"last_posted":"2027-01-04"`,
+    each(`,"last_posted":null`, `,"last_posted":"2026-12-31"`, ""),
+  )
+  expect complaint_about(forgetful) == `breaks a rule on "pools" and "last_posted"`
+}
+
+test "a saved pool can't be dated before its month of issue" {
+  early =
+    saved.replace(`"as_of":"2027-01-04"`, each(`"as_of":"2020-01-04"`, `"as_of":"2026-12-31"`))
+  expect complaint_about(early) == `"pools.*": breaks a rule on "month" and "as_of"`
 }
 
 test "a pool of any size reads back exactly" (terms: Terms) {

@@ -1,0 +1,107 @@
+// In a world that's small enough to try everything, a saved ledger is read exactly when some calls
+// could have made it.
+
+import json
+import time { Date, YearMonth }
+
+import breakage { Amount, Ledger, Redemption, Terms }
+
+const january = YearMonth { year: 2027, month: 1 }
+const february = YearMonth { year: 2027, month: 2 }
+
+// Redeeming half of a pool recognizes the other half, and redeeming it all leaves an excess.
+const terms = Terms { sold: 2, rate: 0.5 }
+const amounts: List<Amount> = [0, 1, 2]
+
+// The days on either side of each month's start, and one more.
+const dates: List<Date> = [
+  Date { year: 2026, month: 12, day: 31 },
+  Date { year: 2027, month: 1, day: 1 },
+  Date { year: 2027, month: 1, day: 31 },
+  Date { year: 2027, month: 2, day: 1 },
+  Date { year: 2027, month: 2, day: 2 },
+]
+
+type Call = post_day(List<Redemption>) | revise(YearMonth) | close(YearMonth)
+
+// The lines that a day can have for one pool.
+fn lines_for(pool: YearMonth) -> List<List<Redemption>> {
+  [[], [Redemption { pool, amount: 1 }], [Redemption { pool, amount: 2 }]]
+}
+
+fn all_calls() -> List<Call> {
+  var calls: List<Call> = [:revise(january), :revise(february), :close(january), :close(february)]
+  for first in lines_for(january) {
+    for second in lines_for(february) { calls.push(:post_day(first + second)) }
+  }
+
+  calls
+}
+
+fn make_call(edit ledger: Ledger, call: Call, date: Date) {
+  match call {
+    :post_day(lines) => _ = ledger.post_day(date, lines)
+    :revise(month) => _ = ledger.revise(month, date, terms.rate)
+    :close(month) => _ = ledger.close(month, date)
+  }
+}
+
+fn saved_by_any_calls() -> Set<Text> {
+  var start = Ledger.new()
+  start.register(january, terms)
+  start.register(february, terms)
+
+  calls = all_calls()
+  var seen = Set.of([json.encode(start)]), waiting: List<Ledger> = [start]
+  while waiting.pop() is some(ledger) {
+    for date in dates {
+      for call in calls {
+        var next = copy ledger
+        make_call(edit next, call, date) catch _ { continue }
+        if seen.add(json.encode(next)) { waiting.push(next) }
+      }
+    }
+  }
+
+  seen
+}
+
+// Every way to write a pool in this world, whether or not it makes sense.
+fn pool_texts(month: YearMonth) -> List<Text> {
+  var texts = List<Text>()
+  for redeemed in amounts {
+    for recognized in amounts[..2] {
+      for as_of in dates {
+        for is_closed in [false, true] {
+          texts.push(
+            "\"{month}\":\{\"month\":\"{month}\","
+              + `"terms":{"sold":2.00,"rate":0.500000,"owed_to_state":0.00}`
+              + ",\"redeemed\":{redeemed},\"recognized\":{recognized}"
+              + ",\"as_of\":\"{as_of}\",\"is_closed\":{is_closed}\}"
+          )
+        }
+      }
+    }
+  }
+
+  texts
+}
+
+test "a saved ledger is read exactly when calls could have made it" {
+  possible = saved_by_any_calls()
+  endings = [""] + dates.map(date => ",\"last_posted\":\"{date}\"")
+  februaries = pool_texts(february)
+  var read_count = 0
+  for first in pool_texts(january) {
+    for second in februaries {
+      for ending in endings {
+        text = "\{\"pools\":\{{first},{second}\}{ending}\}"
+        is_read = json.try_decode<Ledger>(text) is not none
+        expect (text, is_read) == (text, possible.has(text))
+        if is_read { read_count += 1 }
+      }
+    }
+  }
+
+  expect read_count == possible.size
+}
