@@ -59,10 +59,7 @@ pub fn Ledger.register(edit self, month: YearMonth, terms: Terms) fails Refusal 
   claim fails == ((old @pools).has(month) or terms.owed_to_state > terms.sold)
   claim if fails { identical(self, old self) }
   claim if succeeds {
-    @pools.get(month) is some(added)
-      and added.terms == terms
-      and added.redeemed == 0
-      and added.recognized == 0
+    @pools.get(month) is some(added) and added.is_new(month, terms)
   }
 
   claim @changes_only(month, old self)
@@ -97,6 +94,26 @@ pub fn Ledger.post_day(edit self, date: Date, redemptions: [Redemption]) -> List
     every entry in result { entry.kind == :recognition and entry.amount >= 0 }
   }
 
+  // Every figure in an entry is its pool's, and that pool is still open and now dated today.
+  claim if succeeds {
+    every entry in result {
+      entry.date == date
+        and (old @pools).get(entry.pool) is some(before)
+        and entry.records(before, @pools[entry.pool])
+    }
+  }
+
+  // A pool gets an entry exactly when the day names it, and any other is left alone.
+  claim if succeeds {
+    every month: YearMonth {
+      result.count(entry => entry.pool == month) == if names(redemptions, month) { 1 } else { 0 }
+    }
+  }
+
+  claim every month: YearMonth {
+    names(redemptions, month) or @pools.get(month) == (old @pools).get(month)
+  }
+
   if @last_posted is some(last) and date <= last { fail :day_not_after(last) }
 
   // The work is done on a copy, so that one bad line leaves the whole day unposted.
@@ -113,6 +130,18 @@ pub fn Ledger.post_day(edit self, date: Date, redemptions: [Redemption]) -> List
         } else {
           now == before
         }
+    }
+
+    invariant every entry in entries {
+      totals.has(entry.pool)
+        and not _rest.has(entry.pool)
+        and entry.date == date
+        and entry.records(@pools[entry.pool], pools[entry.pool])
+    }
+
+    invariant every key: YearMonth {
+      entries.count(entry => entry.pool == key)
+        == if totals.has(key) and not _rest.has(key) { 1 } else { 0 }
     }
 
     edit found = pools.get(month) else fail :unknown_pool(month)
@@ -132,9 +161,7 @@ fn totals_by_pool(redemptions: [Redemption]) -> Map<YearMonth, Amount> fails Ref
   }
 
   claim if succeeds {
-    every month: YearMonth {
-      result.has(month) == redemptions.any(line => line.pool == month)
-    }
+    every month: YearMonth { result.has(month) == names(redemptions, month) }
   }
 
   claim if fails {
@@ -161,7 +188,7 @@ fn totals_by_pool(redemptions: [Redemption]) -> Map<YearMonth, Amount> fails Ref
 // target. That is a reversal if the expected breakage fell, which takes a higher rate.
 pub fn Ledger.revise(edit self, month: YearMonth, date: Date, rate: Rate) -> Entry fails Refusal {
   claim succeeds == ((old @pools).get(month) is some(before) and before.accepts(date))
-  claim if fails { self == old self }
+  claim if fails { identical(self, old self) }
   claim if succeeds {
     result.records_revision((old @pools)[month], @pools[month], rate) and result.date == date
   }
@@ -176,7 +203,7 @@ pub fn Ledger.revise(edit self, month: YearMonth, date: Date, rate: Rate) -> Ent
 pub fn Ledger.close(edit self, month: YearMonth, date: Date) -> Closing fails Refusal {
   claim succeeds
     == ((old @pools).get(month) is some(before) and before.accepts(date) and before.excess() == 0)
-  claim if fails { self == old self }
+  claim if fails { identical(self, old self) }
   claim if succeeds {
     result.reports((old @pools)[month], @pools[month]) and result.date == date
   }
@@ -188,6 +215,10 @@ pub fn Ledger.close(edit self, month: YearMonth, date: Date) -> Closing fails Re
 }
 
 // The claims are written in terms of these definitions. Their amounts are in cents.
+
+pub spec fn names(redemptions: [Redemption], month: YearMonth) -> Bool {
+  redemptions.any(line => line.pool == month)
+}
 
 pub spec fn redeemed_from(month: YearMonth, redemptions: [Redemption]) -> Int {
   redemptions.sum(line => if line.pool == month { line.amount.units } else { 0 })

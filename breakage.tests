@@ -26,6 +26,13 @@ test "a day gives one entry for each pool that it names" {
   expect ledger.pools[february].redeemed == 90
 }
 
+test "a day dates the pools that it names, and no others" {
+  var ledger = two_pools()
+  _ = ledger.post_day(day(5), [line(january, 0)])
+  expect ledger.pools[january].as_of == day(5) and not ledger.pools[january].is_closed
+  expect ledger.pools[february].as_of == day(1) and not ledger.pools[february].is_closed
+}
+
 test "a month is registered once" {
   var ledger = two_pools()
   expect ledger.register(january, Terms { sold: 5, rate: 0.5 }) fails :already_registered(january)

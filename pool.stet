@@ -79,10 +79,7 @@ fn Pool.state_share(self) -> Amount { min(@terms.owed_to_state, @terms.sold - @r
 
 internal fn open_pool(month: YearMonth, terms: Terms) -> Pool fails Refusal {
   claim fails == (terms.owed_to_state > terms.sold)
-  claim if succeeds { result.month == month and result.terms == terms }
-  claim if succeeds {
-    result.redeemed == 0 and result.recognized == 0 and not result.is_closed
-  }
+  claim if succeeds { result.is_new(month, terms) }
 
   if terms.owed_to_state > terms.sold { fail :owed_more_than_sold(month) }
   Pool { month, terms, redeemed: 0, recognized: 0, as_of: month.first_day(), is_closed: false }
@@ -168,6 +165,16 @@ fn Pool.post(edit self, date: Date, kind: EntryKind, new_terms: Terms, redeemed:
 }
 
 pub spec fn Pool.accepts(self, date: Date) -> Bool { not @is_closed and date >= @as_of }
+
+// Whether this pool is open from the first day of its month, and nothing has been posted to it.
+pub spec fn Pool.is_new(self, month: YearMonth, terms: Terms) -> Bool {
+  @month == month
+    and @terms == terms
+    and @redeemed == 0
+    and @recognized == 0
+    and @as_of == Date { year: month.year, month: month.month, day: 1 }
+    and not @is_closed
+}
 
 // Whether this entry posts exactly the change in a pool's recognized revenue.
 pub spec fn Entry.records(self, before: Pool, after: Pool) -> Bool {
