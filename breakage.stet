@@ -57,6 +57,15 @@ pub fn Ledger.new() -> Ledger {
 // Adds the pool of cards that were issued in a month.
 pub fn Ledger.register(edit self, month: YearMonth, terms: Terms) fails Refusal {
   claim fails == ((old @pools).has(month) or terms.owed_to_state > terms.sold)
+  claim if fails reason {
+    reason
+      == if (old @pools).has(month) {
+        :already_registered(month)
+      } else {
+        :owed_more_than_sold(month)
+      }
+  }
+
   claim if fails { identical(self, old self) }
   claim if succeeds {
     @pools.get(month) is some(added) and added.is_new(month, terms)
@@ -74,6 +83,7 @@ pub fn Ledger.post_day(edit self, date: Date, redemptions: [Redemption]) -> List
     fails Refusal {
   claim if fails { identical(self, old self) }
   claim succeeds == (old self).accepts_day(date, redemptions)
+  claim if fails reason { (old self).refuses_day(date, redemptions, reason) }
   claim if succeeds { @last_posted == date }
   claim every month: YearMonth { @pools.has(month) == (old @pools).has(month) }
   claim if succeeds {
@@ -164,8 +174,10 @@ fn totals_by_pool(redemptions: [Redemption]) -> Map<YearMonth, Amount> fails Ref
     every month: YearMonth { result.has(month) == names(redemptions, month) }
   }
 
-  claim if fails {
-    any line in redemptions { redeemed_from(line.pool, redemptions) > Int.max_value() }
+  claim if fails reason {
+    reason is :redeemed_more_than_sold(month)
+      and names(redemptions, month)
+      and redeemed_from(month, redemptions) > Int.max_value()
   }
 
   var totals = Map<YearMonth, Amount>()
@@ -188,6 +200,7 @@ fn totals_by_pool(redemptions: [Redemption]) -> Map<YearMonth, Amount> fails Ref
 // target. That is a reversal if the expected breakage fell, which takes a higher rate.
 pub fn Ledger.revise(edit self, month: YearMonth, date: Date, rate: Rate) -> Entry fails Refusal {
   claim succeeds == ((old @pools).get(month) is some(before) and before.accepts(date))
+  claim if fails reason { (old self).refuses(month, date, reason) }
   claim if fails { identical(self, old self) }
   claim if succeeds {
     result.records_revision((old @pools)[month], @pools[month], rate) and result.date == date
@@ -203,6 +216,14 @@ pub fn Ledger.revise(edit self, month: YearMonth, date: Date, rate: Rate) -> Ent
 pub fn Ledger.close(edit self, month: YearMonth, date: Date) -> Closing fails Refusal {
   claim succeeds
     == ((old @pools).get(month) is some(before) and before.accepts(date) and before.excess() == 0)
+  claim if fails reason {
+    if (old @pools).get(month) is some(before) and before.accepts(date) {
+      reason == :overrecognized(month, before.excess())
+    } else {
+      (old self).refuses(month, date, reason)
+    }
+  }
+
   claim if fails { identical(self, old self) }
   claim if succeeds {
     result.reports((old @pools)[month], @pools[month]) and result.date == date
@@ -234,6 +255,33 @@ pub spec fn Ledger.accepts_day(self, date: Date, redemptions: [Redemption]) -> B
       and found.accepts(date)
       and found.redeemed.units + redeemed_from(line.pool, redemptions) <= found.terms.sold.units
   }
+}
+
+// Whether `reason` is a true one for a month's pool to take nothing on a date.
+pub spec fn Ledger.refuses(self, month: YearMonth, date: Date, reason: Refusal) -> Bool {
+  found = @pools.get(month) else return reason == :unknown_pool(month)
+  if found.is_closed { return reason == :closed(month) }
+  date < found.as_of and reason == :backdated(month, found.as_of)
+}
+
+// Whether `reason` is true of a day. If several of its pools are at fault, it may name any of them.
+pub spec fn Ledger.refuses_day(
+  self,
+  date: Date,
+  redemptions: [Redemption],
+  reason: Refusal,
+) -> Bool {
+  match reason {
+    :day_not_after(last) => @last_posted == last and date <= last
+    :unknown_pool(month) | :closed(month) | :backdated(month, _) =>
+      names(redemptions, month) and @refuses(month, date, reason)
+    :redeemed_more_than_sold(month) => redeemed_from(month, redemptions) > @unredeemed_in(month)
+    :already_registered(_) | :owed_more_than_sold(_) | :overrecognized(_, _) => false
+  }
+}
+
+pub spec fn Ledger.unredeemed_in(self, month: YearMonth) -> Int {
+  if @pools.get(month) is some(found) { found.terms.sold.units - found.redeemed.units } else { 0 }
 }
 
 pub spec fn Ledger.recognized_by(self, month: YearMonth) -> Int {

@@ -109,6 +109,13 @@ test "closing reports the remainder, and recognizes none of it" {
   }
 }
 
+test "a closing needs a pool, and can't be backdated" {
+  var ledger = two_pools()
+  _ = ledger.post_day(day(2), [line(january, 400)])
+  expect ledger.close(march, day(2)) fails :unknown_pool(march)
+  expect ledger.close(january, day(1)) fails :backdated(january, day(2))
+}
+
 test "a closed pool takes nothing more" {
   var ledger = two_pools()
   _ = ledger.close(january, day(1))
