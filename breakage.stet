@@ -43,6 +43,8 @@ pub type Ledger {
   claim every month, each in @pools {
     each.redeemed == 0 or (@last_posted is some(last) and last >= month.first_day())
   }
+  // This also binds any method that's added later.
+  claim every method { @follows(old self) }
 
 // A ledger lasts for years, so its caller has to keep it between runs. Reading one back tests the
 // claims on Ledger and Pool, and fails if they don't hold.
@@ -286,6 +288,15 @@ pub spec fn Ledger.unredeemed_in(self, month: YearMonth) -> Int {
 
 pub spec fn Ledger.recognized_by(self, month: YearMonth) -> Int {
   if @pools.get(month) is some(found) { found.recognized.units } else { 0 }
+}
+
+// Whether nothing that `earlier` had on record has been undone. No day is reopened, no pool is
+// dropped, and each only moves forward.
+pub spec fn Ledger.follows(self, earlier: Ledger) -> Bool {
+  (if earlier.last_posted is some(was) { @last_posted is some(last) and last >= was })
+    and every month, before in earlier.pools {
+      @pools.get(month) is some(now) and now.follows(before)
+    }
 }
 
 pub spec fn Ledger.changes_only(self, month: YearMonth, before: Ledger) -> Bool {

@@ -176,6 +176,15 @@ pub spec fn Pool.is_new(self, month: YearMonth, terms: Terms) -> Bool {
     and not @is_closed
 }
 
+// Whether this pool has only moved forward since it was `earlier`. A closed one can't move at all.
+pub spec fn Pool.follows(self, earlier: Pool) -> Bool {
+  @terms.sold == earlier.terms.sold
+    and @terms.owed_to_state == earlier.terms.owed_to_state
+    and @redeemed >= earlier.redeemed
+    and @as_of >= earlier.as_of
+    and if earlier.is_closed { self == earlier }
+}
+
 // Whether this entry posts exactly the change in a pool's recognized revenue.
 pub spec fn Entry.records(self, before: Pool, after: Pool) -> Bool {
   @pool == before.month

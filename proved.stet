@@ -11,13 +11,19 @@ pub type Step =
   | revise(YearMonth, Date, Rate)
   | close(YearMonth, Date)
 
-// Takes any steps, skips those that are refused, and returns every entry that was posted.
+// Takes any steps, skips those that are refused, and returns every entry that was posted. The
+// ledger may be new, or one that was read back.
 pub fn journal_of(edit ledger: Ledger, steps: [Step]) -> List<Entry> {
-  proved require ledger.pools.is_empty()
+  spec start = old ledger
 
-  // Entries never drift: each pool's add up to its exact target, rounded down.
+  // Entries never drift: each pool's bring it to its exact target, rounded down.
   claim every month, pool in ledger.pools {
-    pool.terms.is_target(pool.redeemed.units, posted_to(month, result))
+    pool.terms.is_target(pool.redeemed.units, start.recognized_by(month) + posted_to(month, result))
+  }
+
+  claim ledger.follows(start)
+  claim every entry in result {
+    if start.pools.get(entry.pool) is some(pool) { not pool.is_closed }
   }
 
   // Only a reversal takes revenue back.
@@ -25,7 +31,14 @@ pub fn journal_of(edit ledger: Ledger, steps: [Step]) -> List<Entry> {
 
   var journal = List<Entry>()
   for step in steps {
-    invariant every month: YearMonth { posted_to(month, journal) == ledger.recognized_by(month) }
+    invariant every month: YearMonth {
+      start.recognized_by(month) + posted_to(month, journal) == ledger.recognized_by(month)
+    }
+
+    invariant ledger.follows(start)
+    invariant every entry in journal {
+      if start.pools.get(entry.pool) is some(pool) { not pool.is_closed }
+    }
 
     match step {
       :register(month, terms) => ledger.register(month, terms) catch _ { continue }
@@ -37,6 +50,35 @@ pub fn journal_of(edit ledger: Ledger, steps: [Step]) -> List<Entry> {
   }
 
   journal
+}
+
+// Once a day is posted, it's refused from then on, whatever is done in between.
+pub fn post_twice(
+  edit ledger: Ledger,
+  date: Date,
+  first: [Redemption],
+  between: [Step],
+  second: [Redemption],
+) -> Bool {
+  claim if succeeds { result }
+
+  _ = ledger.post_day(date, first)
+  _ = journal_of(edit ledger, between)
+  _ = ledger.post_day(date, second) catch reason { return reason is :day_not_after(_) }
+  false
+}
+
+// Once a pool is closed, it gets no entry and its report stays true, whatever is done afterwards.
+pub fn close_for_good(edit ledger: Ledger, month: YearMonth, date: Date, later: [Step]) -> Bool {
+  claim if succeeds { result }
+
+  closing = ledger.close(month, date)
+  journal = journal_of(edit ledger, later)
+  pool = ledger.pools[month]
+  journal.all(entry => entry.pool != month)
+    and pool.is_closed
+    and pool.redeemed == closing.redeemed
+    and pool.recognized == closing.recognized
 }
 
 pub proof fn breakage_is_capped_and_reached(pool: Pool) {

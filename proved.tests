@@ -1,0 +1,40 @@
+// The claims in proved.stet would also hold if its functions took no steps, so these see that they
+// do.
+
+const january = YearMonth { year: 2027, month: 1 }
+
+fn day(n: Int) -> Date { Date.of(2027, 1, n) else panic("that's a date") }
+
+fn lines() -> List<Redemption> { [Redemption { pool: january, amount: 400 }] }
+
+fn one_pool() -> Ledger {
+  var ledger = Ledger.new()
+  _ = journal_of(edit ledger, [:register(january, Terms { sold: 1000, rate: 0.8 })])
+  ledger
+}
+
+test "the journal takes every kind of step, and carries on after a refusal" {
+  var ledger = one_pool()
+  journal = journal_of(edit ledger, [
+    :post_day(day(1), lines()),
+    :post_day(day(1), lines()),
+    :revise(january, day(2), 1),
+    :close(january, day(3)),
+  ])
+  expect journal.map(entry => entry.amount) == [100, -100]
+  expect ledger.pools[january].is_closed
+}
+
+test "neither a revision nor a closing reopens a day" {
+  var ledger = one_pool()
+  between: List<Step> = [:revise(january, day(1), 0.5), :close(january, day(1))]
+  expect post_twice(edit ledger, day(1), lines(), between, [])
+  expect ledger.pools[january].is_closed
+}
+
+test "a closed pool gets no entry from later steps" {
+  var ledger = one_pool()
+  later: List<Step> = [:post_day(day(2), lines()), :post_day(day(2), [])]
+  expect close_for_good(edit ledger, january, day(1), later)
+  expect ledger.last_posted == day(2)
+}
