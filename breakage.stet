@@ -43,8 +43,15 @@ pub type Ledger {
   claim every month, each in @pools {
     each.redeemed == 0 or (@last_posted is some(last) and last >= month.first_day())
   }
-  // This also binds any method that's added later.
+  // These two also bind any method that's added later.
   claim every method { @follows(old self) }
+  // Revenue is only taken back when more is expected to be redeemed.
+  claim every method {
+    every month, before in old @pools {
+      @pools.get(month) is some(now)
+        and (now.recognized >= before.recognized or now.terms.rate > before.terms.rate)
+    }
+  }
 
 // A ledger lasts for years, so its caller has to keep it between runs. Reading one back tests the
 // claims on Ledger and Pool, and fails if they don't hold.
@@ -230,6 +237,13 @@ pub fn Ledger.close(edit self, month: YearMonth, date: Date) -> Closing fails Re
   claim if succeeds {
     result.reports((old @pools)[month], @pools[month]) and result.date == date
   }
+
+  // The state is only left short if customers spent its share, and then we keep nothing.
+  claim if succeeds and result.owed_to_state < (old @pools)[month].terms.owed_to_state {
+    result.recognized == 0 and result.remainder == 0
+  }
+
+  claim if succeeds { result.unrecognized_breakage <= result.remainder }
 
   claim @changes_only(month, old self)
 

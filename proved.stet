@@ -1,6 +1,7 @@
 // The rules that hold for every pool, and across any number of calls. This file is only here for
 // its proofs, and the package's users can't import it.
 
+import json
 import time { Date, YearMonth }
 
 import ./breakage { Entry, Ledger, Pool, Rate, Redemption, Terms, posted_to }
@@ -97,6 +98,15 @@ pub proof fn the_state_keeps_its_share(pool: Pool) {
     pool.recognized == 0
       or pool.recognized + pool.terms.owed_to_state + pool.redeemed <= pool.terms.sold
   }
+}
+
+// The refusal to close a pool tells staff to raise its rate, and there's always a higher one.
+pub proof fn an_excess_calls_for_a_higher_rate(pool: Pool) {
+  claim if pool.excess() > 0 { pool.actual_rate() is some(rate) and rate > pool.terms.rate }
+}
+
+pub proof fn a_saved_ledger_reads_back(ledger: Ledger) {
+  claim json.try_decode<Ledger>(json.encode(ledger)) == ledger
 }
 
 // No pool is ever stuck open, since revising it to its actual rate lets it close.
