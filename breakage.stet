@@ -133,6 +133,13 @@ pub fn Ledger.post_day(edit self, date: Date, redemptions: [Redemption]) -> List
     names(redemptions, month) or @pools.get(month) == (old @pools).get(month)
   }
 
+  // The entries are in the order that the day first names their pools.
+  claim if succeeds {
+    every i in 1..result.size {
+      first_line(redemptions, result[i - 1].pool) < first_line(redemptions, result[i].pool)
+    }
+  }
+
   if @last_posted is some(last) and date <= last { fail :day_not_after(last) }
 
   // The work is done on a copy, so that one bad line leaves the whole day unposted.
@@ -163,6 +170,9 @@ pub fn Ledger.post_day(edit self, date: Date, redemptions: [Redemption]) -> List
         == if totals.has(key) and not _rest.has(key) { 1 } else { 0 }
     }
 
+    invariant entries.size + _rest.size() == totals.size
+      and every i, entry in entries { entry.pool == totals.entry_list()[i].key }
+
     edit found = pools.get(month) else fail :unknown_pool(month)
     entries.push(found.redeem(date, total))
   }
@@ -189,8 +199,21 @@ fn totals_by_pool(redemptions: [Redemption]) -> Map<YearMonth, Amount> fails Ref
       and redeemed_from(month, redemptions) > Int.max_value()
   }
 
+  claim if succeeds {
+    every i in 1..result.size {
+      first_line(redemptions, result.entry_list()[i - 1].key)
+        < first_line(redemptions, result.entry_list()[i].key)
+    }
+  }
+
   var totals = Map<YearMonth, Amount>()
   for at, line in redemptions {
+    invariant every month: YearMonth { totals.has(month) == (first_line(redemptions, month) < at) }
+    invariant every i in 1..totals.size {
+      first_line(redemptions, totals.entry_list()[i - 1].key)
+        < first_line(redemptions, totals.entry_list()[i].key)
+    }
+
     invariant every month: YearMonth {
       (totals.get(month) else 0).units == redeemed_from(month, redemptions[..at])
     }
@@ -252,6 +275,11 @@ pub fn Ledger.close(edit self, month: YearMonth, date: Date) -> Closing fails Re
 }
 
 // The claims are written in terms of these definitions. Their amounts are in cents.
+
+// The index of the first line that names a month, or the number of lines if none does.
+pub spec fn first_line(redemptions: [Redemption], month: YearMonth) -> Int {
+  redemptions.find_where(line => line.pool == month) else redemptions.size
+}
 
 pub spec fn names(redemptions: [Redemption], month: YearMonth) -> Bool {
   redemptions.any(line => line.pool == month)
