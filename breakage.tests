@@ -154,3 +154,23 @@ test "amounts and rates are read exactly, or not at all" {
   expect read_rate("0.000001") == 0.000001 and read_rate("1") == 1
   expect read_rate(each("", "0", "1.000001", "0.1234567", "80%")) is none
 }
+
+test "any amount is read exactly, and never rounded or made positive" (amount: Amount) {
+  text = "{amount.units / 100}.{(amount.units % 100).zero_pad(2)}"
+  expect read_amount(text) == amount and read_amount("{text}0") == amount
+  expect read_amount("{text}{each(1, 5, 9)}") is none
+  if amount > 0 { expect read_amount("-{text}") is none }
+}
+
+test "any rate is read exactly, and never rounded or made positive" (rate: Rate) {
+  text = "{rate.units / 1_000_000}.{(rate.units % 1_000_000).zero_pad(6)}"
+  expect read_rate(text) == rate and read_rate("{text}0") == rate
+  expect read_rate("{text}{each(1, 5, 9)}") is none
+  expect read_rate("-{text}") is none
+}
+
+// In some countries, each of these is another number than it seems here.
+test "text with a separator is refused, and not guessed at" {
+  expect read_amount(each("1,000", "1,000.00", "12,50", "1.000,00", "1 000")) is none
+  expect read_rate(each("0,8", "1,000")) is none
+}
