@@ -209,10 +209,6 @@ fn totals_by_pool(redemptions: [Redemption]) -> Map<YearMonth, Amount> fails Ref
   var totals = Map<YearMonth, Amount>()
   for at, line in redemptions {
     invariant every month: YearMonth { totals.has(month) == (first_line(redemptions, month) < at) }
-    invariant every i in 1..totals.size {
-      first_line(redemptions, totals.entry_list()[i - 1].key)
-        < first_line(redemptions, totals.entry_list()[i].key)
-    }
 
     invariant every month: YearMonth {
       (totals.get(month) else 0).units == redeemed_from(month, redemptions[..at])

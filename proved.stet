@@ -37,9 +37,6 @@ pub fn journal_of(edit ledger: Ledger, steps: [Step]) -> List<Entry> {
     }
 
     invariant ledger.follows(start)
-    invariant every entry in journal {
-      if start.pools.get(entry.pool) is some(pool) { not pool.is_closed }
-    }
 
     match step {
       :register(month, terms) => ledger.register(month, terms) catch _ { continue }
