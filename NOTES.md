@@ -12,15 +12,15 @@
 4. Once redemptions reach the expected total, all expected breakage has been recognized.
 5. Recognized revenue only falls by a reversal, and a reversal is only posted for a lowered estimate.
 6. Every redemption is counted once, in its own pool, and a call that's refused changes nothing.
-7. A closing report accounts for every cent that was sold.
+7. A closing report accounts for every cent that was sold, and a closed pool never changes again.
+8. A saved ledger reads back as it was, and one that no calls could have made is refused.
 
 ## Other rules
 - A rate of zero isn't allowed, since all of a pool's breakage would be due before anything had been redeemed.
 - A pool can't owe the state more than was sold, or have more redeemed than was sold. Refunds, reloads and changes to the value sold or owed aren't supported.
 - Customers may redeem into the state's share. If less is left at closing than was registered as owed, the report gives the state all that's left.
-- One bad line refuses the whole day, which can then be corrected and posted again. Redemptions that arrive after their day was posted go in a later day.
+- One bad line refuses the whole day, which can then be corrected and posted again. If it has several faults, the refusal names just one. Redemptions that arrive after their day was posted go in a later day.
 - Nothing on a pool can be dated before its month of issue or its latest entry. Dates aren't compared with today's, so a day that's posted with a future date blocks every day up to it.
 - An entry is returned even if its amount is zero. A pool that a day doesn't name gets none.
 - A revision that leaves the expected breakage the same is a catch-up of zero.
-- A saved ledger is refused unless some sequence of calls could have made it. One that was edited into another possible ledger, or an older copy, is read as it stands.
 - A closed pool's month can't be registered again.

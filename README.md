@@ -47,14 +47,21 @@ A call that's refused fails with a `Refusal` that says why. An `Amount` is from 
 **If customers redeem more than was expected,** they spend value that's already been recognized. Entries then show that revenue as `excess`, and the pool won't close until it's reversed. Revising the pool to its `actual_rate()` does that. demo/main.stet shows how (`stet run demo/main.stet`), and NOTES.md has the open questions.
 
 ## What's proved
-For pools of any size, and any sequence of calls:
+For pools of any size, and any sequence of calls on a ledger that's new or was read back:
 - A pool's entries add up to its exact target, rounded down to the cent.
 - Recognized revenue never exceeds the expected breakage, and once redemptions reach the expected total, it's all of it, rounded down to the cent.
-- Recognized revenue always leaves the state's share of the value sold. While redemptions are within the expected total, and once a pool is closed, it also fits in what's unredeemed after that share. In between, any shortfall is reported exactly as `excess`.
-- Only a reversal is negative, and a revision is a reversal exactly when the expected breakage fell.
-- A day's redemptions are each counted once, in their own pool, and the same day can't be posted twice.
-- Valid calls are accepted, and a call that's refused changes nothing.
-- A closing report adds up to the value sold, and any open pool can be closed after revising it to its actual rate.
+- Recognized revenue always leaves the state's share of the value sold. While redemptions are within the expected total, and once a pool is closed, it also fits in what's unredeemed after that share. In between, each entry reports exactly the revenue that doesn't fit as its `excess`.
+- Only a reversal is negative, and a revision is a reversal exactly when the expected breakage fell. No call takes revenue back unless the pool's rate rose.
+- A day's redemptions are each counted once, in their own pool, and a day that's been posted can never be posted again.
+- A day gives one entry for each pool that it names, in the order first named, and changes no other pool. Each entry has the call's date, and its pool's cumulative amount.
+- A pool is open from the first day of its month until it's closed, and its `as_of` is that day or the date of its latest entry or closing. A closed pool never changes again.
+- Valid calls are accepted. A call that's refused changes nothing, and its reason is true, including the pool, date or amount that it names.
+- A closing report adds up to the value sold. It only gives the state less than was registered if there's no revenue and no remainder. Any open pool can be closed, after revising it to its actual rate if it has redemptions.
+- A ledger that's saved as JSON reads back equal.
 - The package never overflows or panics.
 
-Only tested: that a day gives one entry for each pool in the order named, which reason a refusal gives, reading amounts and rates from text, and that a saved ledger reads back the same. The tests also compare the ledger with a model in big integers. A ledger that's read from JSON is checked at run time, and refused if no calls could have made it.
+The proofs assume that Stet's own libraries keep their claims, and that memory doesn't run out. They end at what a call returns, so booking each entry once, and saving the ledger along with those entries, is up to the caller.
+
+**Checked at run time:** a ledger that's read from JSON is refused if a pool's figures disagree with each other, if a pool is dated before its month, or if it has redemptions and no day was posted in or after its month. That can't catch an older copy, or an edit that gives another possible ledger, such as moving `last_posted` back to an earlier day that's still in or after those months. Either would let a day be posted again.
+
+**Only tested:** the wording of each refusal, reading amounts and rates from text, and the JSON's layout. That every ledger that's read could have been made by calls is tested on all the cases of a small world of two pools. The tests also compare the ledger with a model in big integers.
