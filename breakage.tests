@@ -87,6 +87,15 @@ test "a revision that moves no revenue still gives an entry" {
   expect entry.kind == kind and entry.amount == 0
 }
 
+test "a catch-up never takes the state's share, or value that's been spent" {
+  var ledger = two_pools()
+  _ = ledger.post_day(day(1), [line(january, 400)])
+
+  // 600 is left on the cards, and 50 of that is the state's.
+  _ = ledger.revise(january, day(2), each(0.39999, 0.35, 0.08)) catch _ {}
+  expect ledger.pools[january].recognized <= 550
+}
+
 test "a revision needs a pool, and can't be backdated" {
   var ledger = two_pools()
   _ = ledger.post_day(day(2), [line(january, 400)])
