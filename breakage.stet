@@ -43,13 +43,24 @@ pub type Ledger {
   claim every month, each in @pools {
     each.redeemed == 0 or (@last_posted is some(last) and last >= month.first_day())
   }
-  // These two also bind any method that's added later.
+  // These three also bind any method that's added later.
   claim every method { @follows(old self) }
   // Revenue is only taken back when more is expected to be redeemed.
   claim every method {
     every month, before in old @pools {
       @pools.get(month) is some(now)
         and (now.recognized >= before.recognized or now.terms.rate > before.terms.rate)
+    }
+  }
+  // New revenue never comes out of the state's share, or out of what customers have spent. The one
+  // exception is a day whose redemptions go past the expected total (question 1 in NOTES.md).
+  claim every method {
+    every month, before in old @pools {
+      @pools.get(month) is some(now)
+        and if now.recognized > before.recognized {
+          now.recognized + now.terms.owed_to_state + now.redeemed <= now.terms.sold
+            or now.passed_expected_total_since(before)
+        }
     }
   }
 
