@@ -7,7 +7,7 @@
 
 ## Rules that must always hold
 1. We never recognize more than a pool's expected breakage.
-2. We never recognize value that's owed to the state (but see question 1).
+2. We never recognize value that's owed to the state (but see question 1), and no revision adds to an excess.
 3. A pool's entries add up to its exact target, rounded down to the cent, however large it is and however its redemptions were split into days.
 4. Once redemptions reach the expected total, all expected breakage has been recognized.
 5. Recognized revenue only falls by a reversal, and a reversal is only posted for a lowered estimate.

@@ -38,7 +38,7 @@ fn main() {
 |-|-|
 | `register(month, terms)` | Adds the pool of cards that were issued in a month. |
 | `post_day(date, redemptions)` | Posts one whole day, and returns an entry for each pool that it names. Each day has to be later than the last. |
-| `revise(month, date, rate)` | Changes the expected rate, and returns a catch-up, or a reversal if the expected breakage fell. |
+| `revise(month, date, rate)` | Changes the expected rate, and returns a catch-up, or a reversal if the expected breakage fell. A catch-up is refused if it would take the state's share or value that's been spent, which only a rate below `actual_rate()` can do. |
 | `close(month, date)` | Closes a pool for good, and reports the value that was neither redeemed, recognized nor owed to the state. It posts no revenue. |
 | `pools[month]` | A pool's `terms`, `redeemed`, `recognized`, `excess()` and `actual_rate()`. |
 
@@ -51,6 +51,7 @@ For pools of any size, and any sequence of calls on a ledger that's new or was r
 - A pool's entries add up to its exact target, rounded down to the cent.
 - Recognized revenue never exceeds the expected breakage, and once redemptions reach the expected total, it's all of it, rounded down to the cent.
 - Recognized revenue always leaves the state's share of the value sold. While redemptions are within the expected total, and once a pool is closed, it also fits in what's unredeemed after that share. In between, each entry reports exactly the revenue that doesn't fit as its `excess`.
+- No call adds revenue that doesn't fit there, except for a day whose redemptions take a pool past its expected total.
 - Only a reversal is negative, and a revision is a reversal exactly when the expected breakage fell. No call takes revenue back unless the pool's rate rose.
 - A day's redemptions are each counted once, in their own pool, and a day that's been posted can never be posted again.
 - A day gives one entry for each pool that it names, in the order first named, and changes no other pool. Each entry has the call's date, and its pool's cumulative amount.

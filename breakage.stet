@@ -236,10 +236,23 @@ fn totals_by_pool(redemptions: [Redemption]) -> Map<YearMonth, Amount> fails Ref
 }
 
 // Changes a pool's expected redemption rate, and returns the entry that brings it to its new
-// target. That is a reversal if the expected breakage fell, which takes a higher rate.
+// target. That is a reversal if the expected breakage fell, which takes a higher rate. A catch-up
+// is refused if it would take the state's share, or value that's been spent.
 pub fn Ledger.revise(edit self, month: YearMonth, date: Date, rate: Rate) -> Entry fails Refusal {
-  claim succeeds == ((old @pools).get(month) is some(before) and before.accepts(date))
-  claim if fails reason { (old self).refuses(month, date, reason) }
+  claim succeeds
+    == ((old @pools).get(month) is some(before)
+      and before.accepts(date)
+      and before.covers_catch_up_to(rate))
+  claim if fails reason {
+    if (old @pools).get(month) is some(before) and before.accepts(date) {
+      before.actual_rate() is some(actual)
+        and reason == :rate_too_low(month, actual)
+        and rate < min(actual, before.terms.rate)
+    } else {
+      (old self).refuses(month, date, reason)
+    }
+  }
+
   claim if fails { identical(self, old self) }
   claim if succeeds {
     result.records_revision((old @pools)[month], @pools[month], rate) and result.date == date
@@ -327,7 +340,10 @@ pub spec fn Ledger.refuses_day(
     :unknown_pool(month) | :closed(month) | :backdated(month, _) =>
       names(redemptions, month) and @refuses(month, date, reason)
     :redeemed_more_than_sold(month) => redeemed_from(month, redemptions) > @unredeemed_in(month)
-    :already_registered(_) | :owed_more_than_sold(_) | :overrecognized(_, _) => false
+    :already_registered(_)
+      | :owed_more_than_sold(_)
+      | :overrecognized(_, _)
+      | :rate_too_low(_, _) => false
   }
 }
 

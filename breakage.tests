@@ -92,8 +92,17 @@ test "a catch-up never takes the state's share, or value that's been spent" {
   _ = ledger.post_day(day(1), [line(january, 400)])
 
   // 600 is left on the cards, and 50 of that is the state's.
-  _ = ledger.revise(january, day(2), each(0.39999, 0.35, 0.08)) catch _ {}
-  expect ledger.pools[january].recognized <= 550
+  expect ledger.revise(january, day(2), each(0.39999, 0.35, 0.08)) fails :rate_too_low(january, 0.4)
+  expect ledger.pools[january].recognized == 75 and ledger.pools[january].terms.rate == 0.8
+  expect ledger.revise(january, day(2), each(0.4, 0.399999)).cumulative == 550
+}
+
+test "a revision can keep an excess or reverse part of it, but can't add to it" {
+  var ledger = two_pools()
+  expect ledger.post_day(day(1), [line(january, 900)])[0].excess == 100
+  expect ledger.revise(january, day(2), 0.79) fails :rate_too_low(january, 0.9)
+  expect ledger.revise(january, day(2), 0.8).excess == 100
+  expect ledger.revise(january, day(2), 0.85).excess == 50
 }
 
 test "a revision needs a pool, and can't be backdated" {

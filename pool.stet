@@ -55,8 +55,7 @@ pub data Closing {
 pub fn Pool.excess(self) -> Amount {
   claim result == max(@recognized - max(@terms.sold - @redeemed - @terms.owed_to_state, 0), 0)
 
-  unredeemed: Money = @terms.sold - @redeemed
-  max(@recognized - (unredeemed - @state_share()), 0)
+  max(@recognized - @available(), 0)
 }
 
 // The share of the value sold that's been redeemed, rounded up, or none if nothing has been.
@@ -76,6 +75,9 @@ pub fn Pool.actual_rate(self) -> Rate? {
 // A card that's been redeemed isn't unclaimed property, so the state is never owed more than is
 // left.
 fn Pool.state_share(self) -> Amount { min(@terms.owed_to_state, @terms.sold - @redeemed) }
+
+// The unredeemed value that isn't the state's, which is all that revenue can come from.
+fn Pool.available(self) -> Money { @terms.sold - @redeemed - @state_share() }
 
 internal fn open_pool(month: YearMonth, terms: Terms) -> Pool fails Refusal {
   claim fails == (terms.owed_to_state > terms.sold)
@@ -107,7 +109,7 @@ internal fn Pool.redeem(edit self, date: Date, amount: Amount) -> Entry fails Re
 }
 
 internal fn Pool.revise(edit self, date: Date, rate: Rate) -> Entry fails Refusal {
-  claim succeeds == (old self).accepts(date)
+  claim succeeds == ((old self).accepts(date) and (old self).covers_catch_up_to(rate))
   claim if fails { self == old self }
   claim if succeeds {
     result.records_revision(old self, self, rate) and result.date == date
@@ -119,6 +121,11 @@ internal fn Pool.revise(edit self, date: Date, rate: Rate) -> Entry fails Refusa
     proof terms.target_follows_the_estimate(revised, @terms, @redeemed)
     @post(date, :reversal, revised, @redeemed)
   } else {
+    // A rate below the actual one counts value that's already been spent as breakage.
+    if revised.target(@redeemed) > max(@recognized, @available()) {
+      fail :rate_too_low(@month, terms.rate_covering(@redeemed, @terms.sold))
+    }
+
     proof terms.target_follows_the_estimate(@terms, revised, @redeemed)
     @post(date, :catch_up, revised, @redeemed)
   }
@@ -142,7 +149,7 @@ internal fn Pool.close(edit self, date: Date) -> Closing fails Refusal {
     redeemed: @redeemed,
     recognized: @recognized,
     owed_to_state: @state_share(),
-    remainder: @terms.sold - @redeemed - @state_share() - @recognized,
+    remainder: @available() - @recognized,
     unrecognized_breakage: @terms.expected_breakage() - @recognized,
   }
 }
@@ -165,6 +172,13 @@ fn Pool.post(edit self, date: Date, kind: EntryKind, new_terms: Terms, redeemed:
 }
 
 pub spec fn Pool.accepts(self, date: Date) -> Bool { not @is_closed and date >= @as_of }
+
+// Whether a change to this rate adds no revenue, or else the revenue still fits in what's neither
+// redeemed nor owed to the state.
+pub spec fn Pool.covers_catch_up_to(self, rate: Rate) -> Bool {
+  target = Terms { ..@terms, rate }.target(@redeemed)
+  target <= @recognized or target + @terms.owed_to_state + @redeemed <= @terms.sold
+}
 
 // Whether this pool is open from the first day of its month, and nothing has been posted to it.
 pub spec fn Pool.is_new(self, month: YearMonth, terms: Terms) -> Bool {

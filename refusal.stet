@@ -2,7 +2,7 @@
 
 import time { Date, YearMonth }
 
-import ./terms { Amount }
+import ./terms { Amount, Rate }
 
 pub type Refusal =
   | already_registered(YearMonth)
@@ -13,6 +13,7 @@ pub type Refusal =
   | day_not_after(last_posted: Date)
   | closed(YearMonth)
   | overrecognized(YearMonth, excess: Amount)
+  | rate_too_low(YearMonth, actual: Rate)
 
 Refusal is Shown {
   fn text(self) -> Text {
@@ -26,6 +27,8 @@ Refusal is Shown {
       :closed(month) => "pool {month} is closed"
       :overrecognized(month, excess) =>
         "pool {month} can't close until a higher rate reverses {excess} of revenue"
+      :rate_too_low(month, actual) =>
+        "pool {month} can't catch up to a rate below its actual rate of {actual}"
     }
   }
 }

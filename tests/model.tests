@@ -90,6 +90,11 @@ fn revise(edit ledger: Ledger, edit model: Model, month: YearMonth, date: Date, 
     return
   }
 
+  if Model { ..model, rate: rate.units }.target() > max(model.posted, model.unspoken_for()) {
+    expect ledger.revise(month, date, rate) fails :rate_too_low(_, _)
+    return
+  }
+
   before = model.breakage()
   model.rate = rate.units
   entry = ledger.revise(month, date, rate)

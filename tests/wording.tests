@@ -47,6 +47,8 @@ test "why a pool can't be revised" {
     == "pool 2027-02 is closed"
   expect wording_of((edit ledger) => _ = ledger.revise(january, april(9), 0.5))
     == "pool 2027-01 can't take anything dated before 2027-04-10"
+  expect wording_of((edit ledger) => _ = ledger.revise(january, april(11), 0.5))
+    == "pool 2027-01 can't catch up to a rate below its actual rate of 0.899750"
 }
 
 test "why a pool can't be closed" {
