@@ -339,7 +339,7 @@ pub spec fn Ledger.refuses_day(
     :day_not_after(last) => @last_posted == last and date <= last
     :unknown_pool(month) | :closed(month) | :backdated(month, _) =>
       names(redemptions, month) and @refuses(month, date, reason)
-    :redeemed_more_than_sold(month) => redeemed_from(month, redemptions) > @unredeemed_in(month)
+    :redeemed_more_than_sold(month) => redeemed_from(month, redemptions) > @most_left_in(month)
     :already_registered(_)
       | :owed_more_than_sold(_)
       | :overrecognized(_, _)
@@ -347,8 +347,10 @@ pub spec fn Ledger.refuses_day(
   }
 }
 
-pub spec fn Ledger.unredeemed_in(self, month: YearMonth) -> Int {
-  if @pools.get(month) is some(found) { found.terms.sold.units - found.redeemed.units } else { 0 }
+// The most that could be left to redeem from a month's cards. If it has no pool, that's any amount.
+pub spec fn Ledger.most_left_in(self, month: YearMonth) -> Int {
+  found = @pools.get(month) else return Int.max_value()
+  found.terms.sold.units - found.redeemed.units
 }
 
 pub spec fn Ledger.recognized_by(self, month: YearMonth) -> Int {
