@@ -1,6 +1,8 @@
 // The rules that hold for every pool, and across any number of calls. This file is only here for
 // its proofs, and the package's users can't import it.
 
+must be proved
+
 import json
 import time { Date, YearMonth }
 
