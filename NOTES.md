@@ -1,9 +1,13 @@
 # Notes
 
 ## Open questions
-1. **What should happen when customers redeem more than was expected?** The spec says that all expected breakage is recognized by then, and that only a lowered estimate takes any back. But each further redemption spends value that's already been recognized, so what's left on the cards no longer covers both that revenue and the state's share. The package accepts those redemptions and reverses nothing by itself. It shows the uncovered revenue as `excess` on each entry, and won't close the pool until a revised rate has reversed it. Should it lower the estimate by itself instead?
+1. **What should happen when customers redeem more than was expected?** The spec says that all expected breakage is recognized by then, and that only a lowered estimate takes any back. But each further redemption spends value that's already been recognized, so what's left on the cards no longer covers both that revenue and the state's share. If 1,000 was sold at a rate of 0.8 with 50 owed, a day that redeems 980 recognizes 150, with only 20 left. The package accepts those redemptions and reverses nothing by itself. It shows the uncovered revenue as `excess` on each entry, and won't close the pool until a revised rate has reversed it. Should it lower the estimate by itself instead?
 2. **How does the state's share reduce breakage?** All of it comes out of the value that's expected to go unredeemed: expected breakage is `sold × (1 − rate) − owed to the state`, or zero if that's negative. The other reading, `(sold − owed to the state) × (1 − rate)`, would recognize more.
 3. **What is the remainder of a closed pool?** It's taken to be the value that was neither redeemed, recognized nor owed to the state. The report also gives the expected breakage that was never recognized. Closing recognizes neither.
+4. **Should a rate below what's already been redeemed be refused?** The spec says that a revision posts a catch-up, and also that the state's value is never recognized. Where the catch-up would take the state's share or value that's been spent, the package refuses the revision. The alternative is to use the pool's actual rate in its place.
+5. **How should a mistyped date be corrected?** Dates aren't compared with today's. A day that's posted as 2072 blocks every day up to it, and a revision with that date blocks every day that names its pool. The only way back is an earlier saved ledger. The alternative is for each call to take today's date, and refuse a later one.
+6. **What should happen to a redemption from a closed pool?** It refuses the whole day, even if it's for zero, and can't be recorded anywhere. The alternative is to accept it against the pool's remainder, which would change its closing report.
+7. **Does posting a day lock the dates before it?** It only does for redemptions. A pool that's had no entry since February can still be revised or closed as of February after August is posted, which may put revenue in a period that's been reported. The alternative is to refuse any date before the last posted day.
 
 ## Rules that must always hold
 1. We never recognize more than a pool's expected breakage.
@@ -20,7 +24,8 @@
 - A pool can't owe the state more than was sold, or have more redeemed than was sold. Refunds, reloads and changes to the value sold or owed aren't supported.
 - Customers may redeem into the state's share. If less is left at closing than was registered as owed, the report gives the state all that's left.
 - One bad line refuses the whole day, which can then be corrected and posted again. If it has several faults, the refusal names just one. Redemptions that arrive after their day was posted go in a later day.
-- Nothing on a pool can be dated before its month of issue or its latest entry. Dates aren't compared with today's, so a day that's posted with a future date blocks every day up to it.
+- Nothing on a pool can be dated before its month of issue or its latest entry.
 - An entry is returned even if its amount is zero. A pool that a day doesn't name gets none.
 - A revision that leaves the expected breakage the same is a catch-up of zero.
+- An amount or a rate in text may have a plus sign or an exponent, as in `1e3`, but no spaces or separators.
 - A closed pool's month can't be registered again.

@@ -40,7 +40,7 @@ fn main() {
 | `post_day(date, redemptions)` | Posts one whole day, and returns an entry for each pool that it names. Each day has to be later than the last. |
 | `revise(month, date, rate)` | Changes the expected rate, and returns a catch-up, or a reversal if the expected breakage fell. A catch-up is refused if it would take the state's share or value that's been spent, which only a rate below `actual_rate()` can do. |
 | `close(month, date)` | Closes a pool for good, and reports the value that was neither redeemed, recognized nor owed to the state. It posts no revenue. |
-| `pools[month]` | A pool's `terms`, `redeemed`, `recognized`, `excess()` and `actual_rate()`. |
+| `pools[month]` | A pool's `terms`, `redeemed`, `recognized`, `excess()` and `actual_rate()`. This panics for a month that isn't registered, where `pools.get(month)` returns none. |
 
 A call that's refused fails with a `Refusal` that says why. An `Amount` is from 0 to 92,233,720,368,547,758.07, and a `Rate` is above 0 and at most 1, with six decimal places. Read them from text with `read_amount` and `read_rate`, which return none for anything else. To keep a ledger between runs, use `json.encode(ledger)` and `json.decode<Ledger>(text)`.
 
@@ -51,7 +51,7 @@ For pools of any size, and any sequence of calls on a ledger that's new or was r
 - A pool's entries add up to its exact target, rounded down to the cent.
 - Recognized revenue never exceeds the expected breakage, and once redemptions reach the expected total, it's all of it, rounded down to the cent.
 - Recognized revenue always leaves the state's share of the value sold. While redemptions are within the expected total, and once a pool is closed, it also fits in what's unredeemed after that share. In between, each entry reports exactly the revenue that doesn't fit as its `excess`.
-- No call adds revenue that doesn't fit there, except for a day whose redemptions take a pool past its expected total.
+- No call adds revenue out of the state's share or out of value that's been spent, except for a day whose redemptions take a pool past its expected total.
 - Only a reversal is negative, and a revision is a reversal exactly when the expected breakage fell. No call takes revenue back unless the pool's rate rose.
 - A day's redemptions are each counted once, in their own pool, and a day that's been posted can never be posted again.
 - A day gives one entry for each pool that it names, in the order first named, and changes no other pool. Each entry has the call's date, and its pool's cumulative amount.
@@ -63,6 +63,6 @@ For pools of any size, and any sequence of calls on a ledger that's new or was r
 
 The proofs assume that Stet's own libraries keep their claims, and that memory doesn't run out. They end at what a call returns, so booking each entry once, and saving the ledger along with those entries, is up to the caller.
 
-**Checked at run time:** a ledger that's read from JSON is refused if a pool's figures disagree with each other, if a pool is dated before its month, or if it has redemptions and no day was posted in or after its month. That can't catch an older copy, or an edit that gives another possible ledger, such as moving `last_posted` back to an earlier day that's still in or after those months. Either would let a day be posted again.
+**Checked at run time:** a ledger that's read from JSON is refused if a pool's figures disagree with each other, if a pool is dated before its month, or if it has redemptions and no day was posted in or after its month. That can't catch an older copy, or an edit that gives another possible ledger, such as moving `last_posted` back to an earlier day that's still in or after those months. Either would let a day be posted again. A missing `owed_to_state` is read as zero, so a pool with no redemptions yet can lose the state's share that way. `json.decode_strict` catches that field if it's misspelled, but not if it's deleted.
 
 **Only tested:** the wording of each refusal, reading amounts and rates from text, and the JSON's layout. That every ledger that's read could have been made by calls is tested on all the cases of a small world of two pools. The tests also compare the ledger with a model in big integers.
