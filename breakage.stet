@@ -43,7 +43,7 @@ pub type Ledger {
   claim every month, each in @pools {
     each.redeemed == 0 or (@last_posted is some(last) and last >= month.first_day())
   }
-  // These three also bind any method that's added later.
+  // These also bind any method that's added later.
   claim every method { @follows(old self) }
   // Revenue is only taken back when more is expected to be redeemed.
   claim every method {
@@ -52,16 +52,18 @@ pub type Ledger {
         and (now.recognized >= before.recognized or now.terms.rate > before.terms.rate)
     }
   }
-  // New revenue never comes out of the state's share, or out of what customers have spent. The one
-  // exception is a day whose redemptions go past the expected total (question 1 in NOTES.md).
+  // New revenue never comes out of the state's share, or out of what customers have spent.
   claim every method {
     every month, before in old @pools {
       @pools.get(month) is some(now)
         and if now.recognized > before.recognized {
           now.recognized + now.terms.owed_to_state + now.redeemed <= now.terms.sold
-            or now.passed_expected_total_since(before)
         }
     }
+  }
+  // Nor is earlier revenue left there. No call gives a pool an excess, or adds to one.
+  claim every method {
+    every month, now in @pools { now.excess().units <= (old self).excess_in(month) }
   }
 
 // A ledger lasts for years, so its caller has to keep it between runs. Reading one back tests the
@@ -355,6 +357,10 @@ pub spec fn Ledger.most_left_in(self, month: YearMonth) -> Int {
 
 pub spec fn Ledger.recognized_by(self, month: YearMonth) -> Int {
   if @pools.get(month) is some(found) { found.recognized.units } else { 0 }
+}
+
+pub spec fn Ledger.excess_in(self, month: YearMonth) -> Int {
+  if @pools.get(month) is some(found) { found.excess().units } else { 0 }
 }
 
 // Whether nothing that `earlier` had on record has been undone. No day is reopened, no pool is

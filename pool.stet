@@ -199,14 +199,6 @@ pub spec fn Pool.follows(self, earlier: Pool) -> Bool {
     and if earlier.is_closed { self == earlier }
 }
 
-// Whether redemptions alone have taken this pool past its expected total since it was `earlier`.
-pub spec fn Pool.passed_expected_total_since(self, earlier: Pool) -> Bool {
-  @terms == earlier.terms
-    and earlier.redeemed.units * 1_000_000
-      < @terms.exact_redemptions()
-      < @redeemed.units * 1_000_000
-}
-
 // Whether this entry posts exactly the change in a pool's recognized revenue.
 pub spec fn Entry.records(self, before: Pool, after: Pool) -> Bool {
   @pool == before.month

@@ -32,6 +32,16 @@ pub fn journal_of(edit ledger: Ledger, steps: [Step]) -> List<Entry> {
   // Only a reversal takes revenue back.
   claim every entry in result { entry.amount >= 0 or entry.kind == :reversal }
 
+  // Unless a pool came with an excess, its revenue fits in what's neither redeemed nor owed to the
+  // state, at the end and after every entry.
+  claim every month, pool in ledger.pools {
+    start.excess_in(month) > 0
+      or pool.recognized == 0
+      or pool.recognized + pool.terms.owed_to_state + pool.redeemed <= pool.terms.sold
+  }
+
+  claim every entry in result { entry.excess.units <= start.excess_in(entry.pool) }
+
   var journal = List<Entry>()
   for step in steps {
     invariant every month: YearMonth {
@@ -39,6 +49,7 @@ pub fn journal_of(edit ledger: Ledger, steps: [Step]) -> List<Entry> {
     }
 
     invariant ledger.follows(start)
+    invariant every month: YearMonth { ledger.excess_in(month) <= start.excess_in(month) }
 
     match step {
       :register(month, terms) => ledger.register(month, terms) catch _ { continue }
