@@ -1,7 +1,6 @@
 # Notes
 
 ## Open questions
-1. **What should happen when customers redeem more than was expected?** The spec says that all expected breakage is recognized by then, and that only a lowered estimate takes any back. But each further redemption spends value that's already been recognized, so what's left on the cards no longer covers both that revenue and the state's share. If 1,000 was sold at a rate of 0.8 with 50 owed, a day that redeems 980 recognizes 150, with only 20 left. The package accepts those redemptions and reverses nothing by itself. It shows the uncovered revenue as `excess` on each entry, and won't close the pool until a revised rate has reversed it. Should it lower the estimate by itself instead?
 2. **How does the state's share reduce breakage?** All of it comes out of the value that's expected to go unredeemed: expected breakage is `sold × (1 − rate) − owed to the state`, or zero if that's negative. The other reading, `(sold − owed to the state) × (1 − rate)`, would recognize more.
 3. **What is the remainder of a closed pool?** It's taken to be the value that was neither redeemed, recognized nor owed to the state. The report also gives the expected breakage that was never recognized. Closing recognizes neither.
 4. **Should a rate below what's already been redeemed be refused?** The spec says that a revision posts a catch-up, and also that the state's value is never recognized. Where the catch-up would take the state's share or value that's been spent, the package refuses the revision. The alternative is to use the pool's actual rate in its place.
@@ -11,13 +10,13 @@
 
 ## Rules that must always hold
 1. We never recognize more than a pool's expected breakage.
-2. We never recognize value that's owed to the state (but see question 1), and no revision adds to an excess.
+2. We never recognize value that's owed to the state. No call gives a pool an excess or adds to one, so unless a pool was saved with one, its revenue fits in what's neither redeemed nor owed to the state, after every entry.
 3. A pool's entries add up to its exact target, rounded down to the cent, however large it is and however its redemptions were split into days.
 4. Once redemptions reach the expected total, all expected breakage has been recognized.
 5. Recognized revenue only falls by a reversal, and a reversal is only posted for a lowered estimate.
 6. Every redemption is counted once, in its own pool, and a call that's refused changes nothing.
 7. A closing report accounts for every cent that was sold, and a closed pool never changes again.
-8. A saved ledger reads back as it was, and one that no calls could have made is refused.
+8. A saved ledger reads back as it was, even with an excess. One that no calls could have made, in this version or an earlier one, is refused.
 
 ## Other rules
 - A rate of zero isn't allowed, since all of a pool's breakage would be due before anything had been redeemed.
@@ -25,6 +24,7 @@
 - Customers may redeem into the state's share. If less is left at closing than was registered as owed, the report gives the state all that's left.
 - One bad line refuses the whole day, which can then be corrected and posted again. If it has several faults, the refusal names just one. Redemptions that arrive after their day was posted go in a later day.
 - Nothing on a pool can be dated before its month of issue or its latest entry.
+- A pool that's past its expected total keeps its rate as long as that leaves no excess, as when it has no breakage.
 - An entry is returned even if its amount is zero. A pool that a day doesn't name gets none.
 - A revision that leaves the expected breakage the same is a catch-up of zero.
 - An amount or a rate in text may have a plus sign or an exponent, as in `1e3`, but no spaces or separators.

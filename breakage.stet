@@ -9,7 +9,7 @@ must not panic
 import json { Json }
 import time { Date, YearMonth }
 
-import ./pool { open_pool }
+import ./pool { are_days_entries, open_pool }
 import ./refusal
 import ./terms
 
@@ -99,8 +99,10 @@ pub fn Ledger.register(edit self, month: YearMonth, terms: Terms) fails Refusal 
   @pools[month] = open_pool(month, terms)
 }
 
-// Posts all of one day's redemptions, and returns an entry for each pool that they name, in the
-// order that they first name it. Each day has to be later than the last, so none is counted twice.
+// Posts all of one day's redemptions, and returns a recognition for each pool that they name, in
+// the order that they first name it. A pool that they'd leave with an excess is first revised to
+// the actual rate that it will have, and that reversal comes just before its recognition. Each day
+// has to be later than the last, so none is counted twice.
 pub fn Ledger.post_day(edit self, date: Date, redemptions: [Redemption]) -> List<Entry>
     fails Refusal {
   claim if fails { identical(self, old self) }
@@ -110,9 +112,9 @@ pub fn Ledger.post_day(edit self, date: Date, redemptions: [Redemption]) -> List
   claim every month: YearMonth { @pools.has(month) == (old @pools).has(month) }
   claim if succeeds {
     every month, before in old @pools {
-      @pools[month].terms == before.terms
-        and @pools[month].redeemed.units
-          == before.redeemed.units + redeemed_from(month, redemptions)
+      if names(redemptions, month) {
+        @pools[month].has_redeemed(redeemed_from(month, redemptions), before)
+      }
     }
   }
 
@@ -122,23 +124,26 @@ pub fn Ledger.post_day(edit self, date: Date, redemptions: [Redemption]) -> List
     }
   }
 
-  claim if succeeds {
-    every entry in result { entry.kind == :recognition and entry.amount >= 0 }
-  }
-
   // Every figure in an entry is its pool's, and that pool is still open and now dated today.
   claim if succeeds {
     every entry in result {
       entry.date == date
         and (old @pools).get(entry.pool) is some(before)
-        and entry.records(before, @pools[entry.pool])
+        and entry.records_day(before, @pools[entry.pool])
     }
   }
 
-  // A pool gets an entry exactly when the day names it, and any other is left alone.
+  // A pool gets a recognition exactly when the day names it, and a reversal exactly when its rate
+  // changes. Any other is left alone.
   claim if succeeds {
     every month: YearMonth {
-      result.count(entry => entry.pool == month) == if names(redemptions, month) { 1 } else { 0 }
+      count_of(:recognition, month, result) == if names(redemptions, month) { 1 } else { 0 }
+    }
+  }
+
+  claim if succeeds {
+    every month, before in old @pools {
+      count_of(:reversal, month, result) == if @pools[month].terms != before.terms { 1 } else { 0 }
     }
   }
 
@@ -146,26 +151,20 @@ pub fn Ledger.post_day(edit self, date: Date, redemptions: [Redemption]) -> List
     names(redemptions, month) or @pools.get(month) == (old @pools).get(month)
   }
 
-  // The entries are in the order that the day first names their pools.
-  claim if succeeds {
-    every i in 1..result.size {
-      first_line(redemptions, result[i - 1].pool) < first_line(redemptions, result[i].pool)
-    }
-  }
+  claim if succeeds { is_in_order(result, redemptions) }
 
   if @last_posted is some(last) and date <= last { fail :day_not_after(last) }
 
   // The work is done on a copy, so that one bad line leaves the whole day unposted.
   var pools = copy @pools, entries = List<Entry>()
   totals = totals_by_pool(redemptions)
+  spec var done = 0
   for month, total in totals {
     invariant every key, _ in totals { _rest.has(key) or @pools.has(key) }
     invariant every key, before in @pools {
       pools.get(key) is some(now)
         and if totals.has(key) and not _rest.has(key) {
-          before.accepts(date)
-            and now.terms == before.terms
-            and now.redeemed == before.redeemed + totals[key]
+          before.accepts(date) and now.has_redeemed(totals[key].units, before)
         } else {
           now == before
         }
@@ -175,19 +174,37 @@ pub fn Ledger.post_day(edit self, date: Date, redemptions: [Redemption]) -> List
       totals.has(entry.pool)
         and not _rest.has(entry.pool)
         and entry.date == date
-        and entry.records(@pools[entry.pool], pools[entry.pool])
+        and entry.records_day(@pools[entry.pool], pools[entry.pool])
     }
 
     invariant every key: YearMonth {
-      entries.count(entry => entry.pool == key)
+      count_of(:recognition, key, entries)
         == if totals.has(key) and not _rest.has(key) { 1 } else { 0 }
     }
 
-    invariant entries.size + _rest.size() == totals.size
-      and every i, entry in entries { entry.pool == totals.entry_list()[i].key }
+    invariant every key, before in @pools {
+      count_of(:reversal, key, entries) == if pools[key].terms != before.terms { 1 } else { 0 }
+    }
+
+    invariant every key, before in @pools {
+      posted_to(key, entries) == pools[key].recognized.units - before.recognized.units
+    }
+
+    invariant done + _rest.size() == totals.size and done >= 0
+    invariant if entries.size > 0 {
+      entries[entries.size - 1].kind == :recognition
+        and done > 0
+        and entries[entries.size - 1].pool == totals.entry_list()[done - 1].key
+    }
+
+    invariant is_in_order(entries, redemptions)
 
     edit found = pools.get(month) else fail :unknown_pool(month)
-    entries.push(found.redeem(date, total))
+    added = found.redeem(date, total)
+    prove month == totals.entry_list()[done].key
+    proof adding_a_pool(entries, added, month, found.terms != @pools[month].terms, redemptions)
+    entries.extend(added)
+    spec done += 1
   }
 
   prove every line in redemptions { totals.has(line.pool) }
@@ -296,6 +313,38 @@ pub fn Ledger.close(edit self, month: YearMonth, date: Date) -> Closing fails Re
   found.close(date)
 }
 
+// What one more pool's entries add to a day's.
+proof fn adding_a_pool(
+  entries: [Entry],
+  added: [Entry],
+  month: YearMonth,
+  is_revised: Bool,
+  redemptions: [Redemption],
+) {
+  require are_days_entries(added, month, is_revised) and is_in_order(entries, redemptions)
+  require if entries.size > 0 {
+    entries[entries.size - 1].kind == :recognition
+      and first_line(redemptions, entries[entries.size - 1].pool) < first_line(redemptions, month)
+  }
+
+  claim is_in_order(entries + added, redemptions)
+  claim every key: YearMonth {
+    count_of(:recognition, key, entries + added)
+      == count_of(:recognition, key, entries) + if key == month { 1 } else { 0 }
+  }
+
+  claim every key: YearMonth {
+    count_of(:reversal, key, entries + added)
+      == count_of(:reversal, key, entries) + if key == month and is_revised { 1 } else { 0 }
+  }
+
+  claim every key: YearMonth {
+    posted_to(key, entries + added)
+      == posted_to(key, entries)
+        + if key == month { added.sum(entry => entry.amount.units) } else { 0 }
+  }
+}
+
 // The claims are written in terms of these definitions. Their amounts are in cents.
 
 // The index of the first line that names a month, or the number of lines if none does.
@@ -313,6 +362,23 @@ pub spec fn redeemed_from(month: YearMonth, redemptions: [Redemption]) -> Int {
 
 pub spec fn posted_to(month: YearMonth, entries: [Entry]) -> Int {
   entries.sum(entry => if entry.pool == month { entry.amount.units } else { 0 })
+}
+
+// Whether a day's entries are in the order that it first names their pools, with each reversal
+// followed by its pool's recognition.
+pub spec fn is_in_order(entries: [Entry], redemptions: [Redemption]) -> Bool {
+  opaque
+  every i in 1..entries.size {
+    if entries[i - 1].kind == :reversal {
+      entries[i].kind == :recognition and entries[i].pool == entries[i - 1].pool
+    } else {
+      first_line(redemptions, entries[i - 1].pool) < first_line(redemptions, entries[i].pool)
+    }
+  }
+}
+
+pub spec fn count_of(kind: EntryKind, month: YearMonth, entries: [Entry]) -> Int {
+  entries.count(entry => entry.kind == kind and entry.pool == month)
 }
 
 pub spec fn Ledger.accepts_day(self, date: Date, redemptions: [Redemption]) -> Bool {

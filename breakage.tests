@@ -16,6 +16,13 @@ fn two_pools() -> Ledger {
   ledger
 }
 
+// An earlier version let January redeem 900 on day 1, and saved it with an excess of 100.
+fn saved_with_excess() -> Ledger {
+  json.decode<Ledger>(
+    `{"pools":{"2027-01":{"month":"2027-01","terms":{"sold":1000.00,"rate":0.800000,"owed_to_state":50.00},"redeemed":900.00,"recognized":150.00,"as_of":"2027-02-01","is_closed":false}},"last_posted":"2027-02-01"}`
+  )
+}
+
 test "a day gives one entry for each pool that it names" {
   var ledger = two_pools()
   expect ledger.post_day(day(1), [line(february, 40), line(january, 400), line(february, 50)]) == [
@@ -98,8 +105,8 @@ test "a catch-up never takes the state's share, or value that's been spent" {
 }
 
 test "a revision can keep an excess or reverse part of it, but can't add to it" {
-  var ledger = two_pools()
-  expect ledger.post_day(day(1), [line(january, 900)])[0].excess == 100
+  var ledger = saved_with_excess()
+  expect ledger.pools[january].excess() == 100
   expect ledger.revise(january, day(2), 0.79) fails :rate_too_low(january, 0.9)
   expect ledger.revise(january, day(2), 0.8).excess == 100
   expect ledger.revise(january, day(2), 0.85).excess == 50
@@ -145,9 +152,8 @@ test "a closed pool takes nothing more" {
 }
 
 test "a pool that outran its estimate closes only once the excess is reversed" {
-  var ledger = two_pools()
-  [entry] = ledger.post_day(day(1), [line(january, 900)]) else panic("one pool was named")
-  expect entry.cumulative == 150 and entry.excess == 100
+  var ledger = saved_with_excess()
+  expect ledger.pools[january].recognized == 150 and ledger.pools[january].excess() == 100
   expect ledger.close(january, day(2)) fails :overrecognized(january, 100)
 
   expect ledger.pools[january].actual_rate() == 0.9
@@ -159,8 +165,7 @@ test "a pool that outran its estimate closes only once the excess is reversed" {
 
 test "if less is left than the state was owed, it gets all of that" {
   var ledger = two_pools()
-  expect ledger.post_day(day(1), [line(january, 980)])[0].excess == 150
-  _ = ledger.revise(january, day(2), 0.98)
+  _ = ledger.post_day(day(1), [line(january, 980)])
   closing = ledger.close(january, day(2))
   expect closing.recognized == 0 and closing.owed_to_state == 20 and closing.remainder == 0
 }

@@ -35,7 +35,7 @@ pub data Entry {
   kind: EntryKind,
   amount: Money,
   cumulative: Amount,  // All that the pool has recognized, including this entry.
-  excess: Amount = 0,  // See `Pool.excess`. If it isn't zero, the pool's rate needs revising.
+  excess: Amount = 0,  // See `Pool.excess`. Only a revision of a pool that had one can show any.
 }
 
 // Where a closed pool's value went. The four amounts after `sold` add up to it.
@@ -51,7 +51,7 @@ pub data Closing {
 }
 
 // The recognized revenue that the unredeemed value no longer covers, once the state's share is set
-// aside. There's only any if customers have redeemed more than was expected.
+// aside. No call makes any, so there's only some in a pool that an earlier version saved with it.
 pub fn Pool.excess(self) -> Amount {
   claim result == max(@recognized - max(@terms.sold - @redeemed - @terms.owed_to_state, 0), 0)
 
@@ -87,25 +87,35 @@ internal fn open_pool(month: YearMonth, terms: Terms) -> Pool fails Refusal {
   Pool { month, terms, redeemed: 0, recognized: 0, as_of: month.first_day(), is_closed: false }
 }
 
-internal fn Pool.redeem(edit self, date: Date, amount: Amount) -> Entry fails Refusal {
+// Returns the recognition, after a reversal if the estimate had to be lowered first.
+internal fn Pool.redeem(edit self, date: Date, amount: Amount) -> List<Entry> fails Refusal {
   claim succeeds == ((old self).accepts(date) and old @redeemed + amount <= old @terms.sold)
   claim if fails { self == old self }
+  claim if succeeds { @has_redeemed(amount.units, old self) and @as_of == date }
+  claim if succeeds { are_days_entries(result, @month, @terms != old @terms) }
   claim if succeeds {
-    @redeemed == old @redeemed + amount
-      and @terms == old @terms
-      and result.records(old self, self)
-      and result.date == date
+    every entry in result { entry.records_day(old self, self) }
   }
 
-  // Redemptions never take revenue back.
-  claim if succeeds { result.kind == :recognition and result.amount >= 0 }
+  claim if succeeds {
+    result.sum(entry => entry.amount.units) == @recognized.units - (old @recognized).units
+  }
 
   @check_accepts(date)
   if amount > @terms.sold - @redeemed { fail :redeemed_more_than_sold(@month) }
 
+  // If the expected breakage won't fit in what's left, customers have overtaken the estimate. All
+  // of it would be recognized, so some would be the state's or already spent.
+  redeemed: Amount = @redeemed + amount
+  var entries = List<Entry>()
+  if @terms.expected_breakage() > max(@available() - amount, 0) {
+    entries.push(@revise(date, terms.rate_covering(redeemed, @terms.sold)))
+  }
+
   // The entry can't be negative, because more redemptions never lower the target.
-  proof terms.target_rises_with_redemptions(@terms, @redeemed, @redeemed + amount)
-  @post(date, :recognition, @terms, @redeemed + amount)
+  proof terms.target_rises_with_redemptions(@terms, @redeemed, redeemed)
+  entries.push(@post(date, :recognition, @terms, redeemed))
+  entries
 }
 
 internal fn Pool.revise(edit self, date: Date, rate: Rate) -> Entry fails Refusal {
@@ -197,6 +207,63 @@ pub spec fn Pool.follows(self, earlier: Pool) -> Bool {
     and @redeemed >= earlier.redeemed
     and @as_of >= earlier.as_of
     and if earlier.is_closed { self == earlier }
+}
+
+// Whether this pool is `earlier` after redeeming some more cents, which leave it with no excess.
+pub spec fn Pool.has_redeemed(self, cents: Int, earlier: Pool) -> Bool {
+  @redeemed.units == earlier.redeemed.units + cents
+    and @excess() == 0
+    and @terms == Terms { ..earlier.terms, rate: @terms.rate }
+    and (@terms.rate > earlier.terms.rate
+      or (@terms == earlier.terms and @recognized >= earlier.recognized))
+    and @has_rate_due_after(earlier)
+}
+
+// Whether this pool has its actual rate, if `earlier`'s would leave it with an excess, and
+// otherwise has kept that one.
+pub spec fn Pool.has_rate_due_after(self, earlier: Pool) -> Bool {
+  opaque
+  if earlier.terms.target(@redeemed) > max(@terms.sold - @redeemed - @terms.owed_to_state, 0) {
+    @actual_rate() == @terms.rate and @terms != earlier.terms
+  } else {
+    @terms == earlier.terms
+  }
+}
+
+// Whether these are one pool's recognition, after a reversal if its rate was revised.
+pub spec fn are_days_entries(entries: [Entry], month: YearMonth, is_revised: Bool) -> Bool {
+  entries.size == (if is_revised { 2 } else { 1 })
+    and entries[entries.size - 1].kind == :recognition
+    and (if is_revised { entries[0].kind == :reversal })
+    and every entry in entries { entry.pool == month }
+}
+
+// Whether this is one of the entries that a day gave a pool, which it left open.
+pub spec fn Entry.records_day(self, before: Pool, after: Pool) -> Bool {
+  @pool == after.month
+    and @date == after.as_of
+    and not after.is_closed
+    and @excess == 0
+    and @has_days_amounts(before, after)
+    and match @kind {
+      :reversal => @amount <= 0 and @cumulative <= after.recognized
+      :recognition => @amount >= 0 and @cumulative == after.recognized
+      :catch_up => false
+    }
+}
+
+// A day's reversal brings the earlier redemptions to a lower estimate, and its recognition goes on
+// from there.
+pub spec fn Entry.has_days_amounts(self, before: Pool, after: Pool) -> Bool {
+  opaque
+  midway = after.terms.target(before.redeemed)
+  if @kind == :reversal {
+    after.terms.exact_breakage() < before.terms.exact_breakage()
+      and @cumulative == midway
+      and @amount == midway - before.recognized
+  } else {
+    @amount == after.recognized - midway
+  }
 }
 
 // Whether this entry posts exactly the change in a pool's recognized revenue.

@@ -1,5 +1,5 @@
 // Follows two pools of gift cards from issue to closing. Customers redeem less of January's than
-// was expected, and more of February's.
+// was expected, and more of February's, so the package lowers February's estimate by itself.
 
 import time { Date, YearMonth }
 
@@ -15,9 +15,6 @@ fn book(entry: Entry) {
   kind = entry.kind.name.pad_end(11)
   amount = entry.amount.text().pad_start(9)
   Console.print("{entry.date} pool {entry.pool} {kind} {amount}, to date {entry.cumulative}")
-  if entry.excess > 0 {
-    Console.print("  {entry.excess} is no longer covered, so revise the rate")
-  }
 }
 
 fn report(closing: Closing) {
@@ -46,13 +43,5 @@ fn main() {
   ]
   for entry in ledger.post_day(on("2027-12-24"), winter) { book(entry) }
 
-  year_end = on("2027-12-31")
-  for month in [january, february] {
-    pool = ledger.pools[month]
-    if pool.excess() > 0 and pool.actual_rate() is some(rate) {
-      book(ledger.revise(month, year_end, rate))
-    }
-
-    report(ledger.close(month, year_end))
-  }
+  for month in [january, february] { report(ledger.close(month, on("2027-12-31"))) }
 }

@@ -1,6 +1,7 @@
 // Compares the package with a slow model that's written from the spec, in integers of any size.
 
 import big { Nat }
+import json
 import time { Date, YearMonth }
 
 import breakage { Amount, Entry, Ledger, Money, Rate, Redemption, Terms }
@@ -10,7 +11,9 @@ import breakage { Amount, Entry, Ledger, Money, Rate, Redemption, Terms }
 // total.
 type PoolIndex = Int where 0 <= it <= 1
 type Thousandths = Int where 0 <= it <= 1000
-type Opening { sold: Amount, rate: Rate, owed: Thousandths }
+
+// A pool is either registered, or was saved with some redemptions, which may have left an excess.
+type Opening { sold: Amount, rate: Rate, owed: Thousandths, saved: Thousandths? }
 
 type Step =
   | redeem(PoolIndex, Thousandths)
@@ -52,9 +55,46 @@ fn Model.book(edit self, entry: Entry) {
   expect entry.excess.units == max(@posted - @unspoken_for(), 0)
 }
 
+// In millionths, rounded up.
+fn Model.actual_rate(self) -> Int { Int((i128(@redeemed) * 1_000_000 + @sold - 1) / @sold) }
+
+// Books the entries that a day's redemptions should give this pool, from the front of `entries`.
+fn Model.redeem(edit self, month: YearMonth, cents: Int, edit entries: List<Entry>) {
+  after = Model { ..self, redeemed: @redeemed + cents }
+  if after.target() > after.unspoken_for() {
+    @rate = after.actual_rate()
+    reversal = entries.remove(0)
+    @book(reversal)
+    expect reversal.pool == month and reversal.kind == :reversal and reversal.amount <= 0
+    expect reversal.excess == 0
+  }
+
+  @redeemed += cents
+  recognition = entries.remove(0)
+  @book(recognition)
+  expect recognition.pool == month and recognition.kind == :recognition and recognition.amount >= 0
+  expect recognition.excess == 0
+}
+
+fn Model.terms(self) -> Terms {
+  Terms { sold: Money.units(@sold), rate: Rate.units(@rate), owed_to_state: Money.units(@owed) }
+}
+
+fn Model.saved_text(self, month: YearMonth) -> Text {
+  "\"{month}\":\{\"month\":\"{month}\""
+    + ",\"terms\":\{\"sold\":{Money.units(@sold)},\"rate\":{Rate.units(@rate)}"
+    + ",\"owed_to_state\":{Money.units(@owed)}\}"
+    + ",\"redeemed\":{Money.units(@redeemed)},\"recognized\":{Money.units(@posted)}"
+    + ",\"as_of\":\"{month.first_day()}\",\"is_closed\":false\}"
+}
+
 fn part_of(cents: Int, thousandths: Thousandths) -> Int { Int(i128(cents) * thousandths / 1000) }
 
 fn month_of(index: Int) -> YearMonth { YearMonth { year: 2026, month: index + 1 } }
+
+fn day(n: Int) -> Date {
+  month_of(1).first_day().plus_days(n) else panic("that's a date")
+}
 
 fn redeem(
   edit ledger: Ledger,
@@ -75,13 +115,12 @@ fn redeem(
     return
   }
 
-  entries = ledger.post_day(date, lines)
-  expect entries.map(entry => entry.pool) == indexes.map(i => month_of(i))
+  var entries = ledger.post_day(date, lines)
   for at, i in indexes {
-    models[i].redeemed += lines[at].amount.units
-    models[i].book(entries[at])
-    expect entries[at].kind == :recognition and entries[at].amount >= 0
+    models[i].redeem(month_of(i), lines[at].amount.units, edit entries)
   }
+
+  expect entries.is_empty()
 }
 
 fn revise(edit ledger: Ledger, edit model: Model, month: YearMonth, date: Date, rate: Rate) {
@@ -117,21 +156,34 @@ fn close(edit ledger: Ledger, edit model: Model, month: YearMonth, date: Date) {
   }
 }
 
-test "the ledger agrees with the model" (openings: [Opening; 2], steps: List<Step>) {
-  var ledger = Ledger.new(), models = List<Model>()
+fn ledger_of(openings: [Opening], edit models: List<Model>) -> Ledger {
+  var saved = List<Text>()
   for i, opening in openings {
-    owed = part_of(opening.sold.units, opening.owed)
-    ledger.register(month_of(i), Terms {
-      sold: opening.sold,
-      rate: opening.rate,
-      owed_to_state: Money.units(owed),
-    })
+    sold = opening.sold.units
+    var model = Model { sold, rate: opening.rate.units, owed: part_of(sold, opening.owed) }
+    if opening.saved is some(share) {
+      model.redeemed = part_of(sold, share)
+      model.posted = model.target()
+      saved.push(model.saved_text(month_of(i)))
+    }
 
-    models.push(Model { sold: opening.sold.units, rate: opening.rate.units, owed })
+    models.push(model)
   }
 
+  pools = saved.join(",")
+  var ledger = json.decode<Ledger>("\{\"pools\":\{{pools}\},\"last_posted\":\"{day(0)}\"\}")
+  for i, opening in openings {
+    if opening.saved is none { ledger.register(month_of(i), models[i].terms()) }
+  }
+
+  ledger
+}
+
+test "the ledger agrees with the model" (openings: [Opening; 2], steps: List<Step>) {
+  var models = List<Model>()
+  var ledger = ledger_of(openings, edit models)
   for at, step in steps {
-    date = month_of(1).first_day().plus_days(at) else panic("that's a date")
+    date = day(at + 1)
     match step {
       :redeem(i, share) => redeem(edit ledger, edit models, date, [i], share)
       :redeem_both(share) => redeem(edit ledger, edit models, date, [1, 0], share)
@@ -142,6 +194,7 @@ test "the ledger agrees with the model" (openings: [Opening; 2], steps: List<Ste
     for i, model in models {
       pool = ledger.pools[month_of(i)]
       expect pool.redeemed.units == model.redeemed and pool.recognized.units == model.posted
+      expect pool.terms == model.terms()
     }
   }
 }
@@ -155,14 +208,16 @@ test "the largest pool doesn't drift in ten years of days" {
     owed_to_state: 1_234_567.89,
   })
 
-  for n in 0..3653 {
-    date = month_of(0).first_day().plus_days(n) else panic("that's a date")
-    cents = 2_300_000_000_000_000 + n * 7919
-    models[0].redeemed += cents
-    models[0].book(
-      ledger.post_day(date, [Redemption { pool: month_of(0), amount: Money.units(cents) }])[0]
-    )
+  // In its last year it outruns its estimate, and one more day then reaches the new expected total.
+  for n in 0..=3653 {
+    to_go = Int((i128(models[0].sold) * models[0].rate + 999_999) / 1_000_000) - models[0].redeemed
+    cents = if n < 3653 { 2_300_000_000_000_000 + n * 7919 } else { to_go }
+    var entries =
+      ledger.post_day(day(n), [Redemption { pool: month_of(0), amount: Money.units(cents) }])
+    models[0].redeem(month_of(0), cents, edit entries)
+    expect entries.is_empty()
   }
 
+  expect models[0].rate > 876_543
   expect models[0].posted == ledger.pools[month_of(0)].terms.expected_breakage().units
 }

@@ -3,7 +3,7 @@
 import json
 import time { Date, YearMonth }
 
-import breakage { Amount, Closing, Entry, EntryKind, Ledger, Money, Redemption, Terms }
+import breakage { Amount, Closing, Entry, EntryKind, Ledger, Money, Rate, Redemption, Terms }
 
 const january = YearMonth { year: 2027, month: 1 }
 const february = YearMonth { year: 2027, month: 2 }
@@ -98,4 +98,30 @@ test "a saved excess stays until a day names its pool, even for zero" {
     == [entry(3, :reversal, -20, 130), entry(3, :recognition, 0, 130)]
   closing = ledger.close(january, day(3))
   expect closing.recognized == 130 and closing.owed_to_state == 50 and closing.remainder == 0
+}
+
+test "the two entries are what revising and then posting would give" (
+  sold: Amount,
+  rate: Rate,
+  owed: u8,
+  shares: List<u8>,
+) {
+  owed_to_state = Money.units(sold.units / 1024 * owed)
+  var ledger = one_pool(Terms { sold, rate, owed_to_state })
+  for at, share in shares {
+    date = day(1).plus_days(at) else panic("that's a date")
+    left = sold - ledger.pools[january].redeemed
+    lines = [line(january, Money.units(Int(i128(left.units) * share / 255)))]
+
+    var by_hand = copy ledger, expected = List<Entry>()
+    entries = ledger.post_day(date, lines)
+    pool = ledger.pools[january]
+    if pool.terms != by_hand.pools[january].terms and pool.actual_rate() is some(actual) {
+      expected.push(by_hand.revise(january, date, actual))
+    }
+
+    [recognition] = by_hand.post_day(date, lines) else panic("the rate needs no more raising")
+    expected.push(recognition)
+    expect entries == expected and ledger == by_hand
+  }
 }

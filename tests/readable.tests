@@ -1,17 +1,18 @@
 // In a world that's small enough to try everything, a saved ledger is read exactly when some calls
-// could have made it.
+// could have made it, in this version or an earlier one.
 
 import json
 import time { Date, YearMonth }
 
-import breakage { Amount, Ledger, Redemption, Terms }
+import breakage { Amount, Ledger, Rate, Redemption, Terms }
 
 const january = YearMonth { year: 2027, month: 1 }
 const february = YearMonth { year: 2027, month: 2 }
 
-// Redeeming half of a pool recognizes the other half, and redeeming it all leaves an excess.
+// Redeeming half of a pool recognizes the other half, and redeeming it all raises its rate to 1.
 const terms = Terms { sold: 2, rate: 0.5 }
 const amounts: List<Amount> = [0, 1, 2]
+const rates: List<Rate> = [0.5, 1]
 
 // The days on either side of each month's start, and one more.
 const dates: List<Date> = [
@@ -22,7 +23,7 @@ const dates: List<Date> = [
   Date { year: 2027, month: 2, day: 2 },
 ]
 
-type Call = post_day(List<Redemption>) | revise(YearMonth) | close(YearMonth)
+type Call = post_day(List<Redemption>) | revise(YearMonth, Rate) | close(YearMonth)
 
 // The lines that a day can have for one pool.
 fn lines_for(pool: YearMonth) -> List<List<Redemption>> {
@@ -30,7 +31,11 @@ fn lines_for(pool: YearMonth) -> List<List<Redemption>> {
 }
 
 fn all_calls() -> List<Call> {
-  var calls: List<Call> = [:revise(january), :revise(february), :close(january), :close(february)]
+  var calls: List<Call> = [:close(january), :close(february)]
+  for rate in rates {
+    calls.extend([:revise(january, rate), :revise(february, rate)])
+  }
+
   for first in lines_for(january) {
     for second in lines_for(february) { calls.push(:post_day(first + second)) }
   }
@@ -41,7 +46,7 @@ fn all_calls() -> List<Call> {
 fn make_call(edit ledger: Ledger, call: Call, date: Date) {
   match call {
     :post_day(lines) => _ = ledger.post_day(date, lines)
-    :revise(month) => _ = ledger.revise(month, date, terms.rate)
+    :revise(month, rate) => _ = ledger.revise(month, date, rate)
     :close(month) => _ = ledger.close(month, date)
   }
 }
@@ -66,6 +71,33 @@ fn saved_by_any_calls() -> Set<Text> {
   seen
 }
 
+// Earlier versions kept the rate of an open pool that was wholly redeemed, and so saved an excess.
+fn with_old_excesses(take texts: Set<Text>) -> Set<Text> {
+  for month in [january, february] {
+    for as_of in dates {
+      raised = pool_text(month, 1, 2, 0, as_of, false)
+      kept = pool_text(month, 0.5, 2, 1, as_of, false)
+      for text in texts.keys() { texts.add(text.replace(raised, kept)) }
+    }
+  }
+
+  texts
+}
+
+fn pool_text(
+  month: YearMonth,
+  rate: Rate,
+  redeemed: Amount,
+  recognized: Amount,
+  as_of: Date,
+  is_closed: Bool,
+) -> Text {
+  "\"{month}\":\{\"month\":\"{month}\","
+    + "\"terms\":\{\"sold\":2.00,\"rate\":{rate},\"owed_to_state\":0.00\}"
+    + ",\"redeemed\":{redeemed},\"recognized\":{recognized}"
+    + ",\"as_of\":\"{as_of}\",\"is_closed\":{is_closed}\}"
+}
+
 // Every way to write a pool in this world, whether or not it makes sense.
 fn pool_texts(month: YearMonth) -> List<Text> {
   var texts = List<Text>()
@@ -73,11 +105,8 @@ fn pool_texts(month: YearMonth) -> List<Text> {
     for recognized in amounts[..2] {
       for as_of in dates {
         for is_closed in [false, true] {
-          texts.push(
-            "\"{month}\":\{\"month\":\"{month}\","
-              + `"terms":{"sold":2.00,"rate":0.500000,"owed_to_state":0.00}`
-              + ",\"redeemed\":{redeemed},\"recognized\":{recognized}"
-              + ",\"as_of\":\"{as_of}\",\"is_closed\":{is_closed}\}"
+          texts.extend(
+            rates.map(rate => pool_text(month, rate, redeemed, recognized, as_of, is_closed))
           )
         }
       }
@@ -88,7 +117,7 @@ fn pool_texts(month: YearMonth) -> List<Text> {
 }
 
 test "a saved ledger is read exactly when calls could have made it" {
-  possible = saved_by_any_calls()
+  possible = with_old_excesses(saved_by_any_calls())
   endings = [""] + dates.map(date => ",\"last_posted\":\"{date}\"")
   februaries = pool_texts(february)
   var read_count = 0

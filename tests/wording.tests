@@ -1,5 +1,6 @@
 // Finance staff read these messages, so each is checked word for word, from a call that causes it.
 
+import json
 import time { Date, YearMonth }
 
 import breakage { Ledger, Redemption, Terms }
@@ -10,12 +11,13 @@ const march = YearMonth { year: 2027, month: 3 }
 
 fn april(day: Int) -> Date { Date.of(2027, 4, day) else panic("that's a date") }
 
-// By April 10, January has an excess of 99.75 and February is closed. March isn't registered.
+// An earlier version saved January on April 10, with an excess of 99.75.
+const saved = `{"pools":{"2027-01":{"month":"2027-01","terms":{"sold":1000.00,"rate":0.800000,"owed_to_state":50.00},"redeemed":899.75,"recognized":150.00,"as_of":"2027-04-10","is_closed":false}},"last_posted":"2027-04-10"}`
+
+// February is closed, and March isn't registered.
 fn wording_of<E: Shown>(call: fn(edit Ledger) fails E) -> Text {
-  var ledger = Ledger.new()
-  ledger.register(january, Terms { sold: 1000, rate: 0.8, owed_to_state: 50 })
+  var ledger = json.decode<Ledger>(saved)
   ledger.register(february, Terms { sold: 2000, rate: 0.9 })
-  _ = ledger.post_day(april(10), [Redemption { pool: january, amount: 899.75 }])
   _ = ledger.close(february, april(10))
 
   call(edit ledger) catch refusal { return "{refusal}" }
