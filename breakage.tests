@@ -141,6 +141,53 @@ test "a closing needs a pool, and can't be backdated" {
   expect ledger.close(january, day(1)) fails :backdated(january, day(2))
 }
 
+test "neither a revision nor a closing can be dated before the last posted day" {
+  august_31 = Date { year: 2027, month: 8, day: 31 }
+  august_30 = Date { ..august_31, day: 30 }
+  september_10 = Date { year: 2027, month: 9, day: 10 }
+  var ledger = two_pools()
+  _ = ledger.post_day(day(1), [line(january, 400)])
+  _ = ledger.post_day(august_31, [])
+
+  before = copy ledger
+  expect ledger.revise(january, day(28), 0.75) fails :backdated(january, august_31)
+  expect ledger.close(january, august_30) fails :backdated(january, august_31)
+  expect ledger == before
+
+  catch_up = Entry {
+    pool: january,
+    date: august_31,
+    kind: :catch_up,
+    amount: 31.66,
+    cumulative: 106.66,
+  }
+
+  expect ledger.revise(january, august_31, 0.75) == catch_up
+  expect ledger.revise(january, september_10, 0.75)
+    == Entry { ..catch_up, date: september_10, amount: 0 }
+  expect ledger.close(january, august_30) fails :backdated(january, september_10)
+  expect ledger.close(february, august_31).date == august_31
+}
+
+test "an unregistered or closed pool is refused as such, whatever the date" {
+  var ledger = two_pools()
+  _ = ledger.close(january, day(1))
+  _ = ledger.post_day(day(9), [])
+  expect ledger.revise(march, day(2), 0.5) fails :unknown_pool(march)
+  expect ledger.close(march, day(2)) fails :unknown_pool(march)
+  expect ledger.revise(january, day(2), 0.5) fails :closed(january)
+  expect ledger.close(january, day(2)) fails :closed(january)
+}
+
+test "an earlier month can be registered, but takes nothing before the last posted day" {
+  var ledger = Ledger.new()
+  _ = ledger.post_day(day(9), [])
+  ledger.register(january, Terms { sold: 1000, rate: 0.8 })
+  expect ledger.revise(january, day(8), 0.5) fails :backdated(january, day(9))
+  expect ledger.close(january, day(8)) fails :backdated(january, day(9))
+  expect ledger.revise(january, day(9), 0.5).date == day(9)
+}
+
 test "a closed pool takes nothing more" {
   var ledger = two_pools()
   _ = ledger.close(january, day(1))
