@@ -65,6 +65,12 @@ pub type Ledger {
   claim every method {
     every month, now in @pools { now.excess().units <= (old self).excess_in(month) }
   }
+  // Days that are posted may have been reported, so no change to a pool is dated before one.
+  claim every method {
+    every month, before in old @pools {
+      @pools.get(month) is some(now) and (now == before or not (old self).is_posted_past(now.as_of))
+    }
+  }
 
 // A ledger lasts for years, so its caller has to keep it between runs. Reading one back tests the
 // claims on Ledger and Pool, and fails if they don't hold.
@@ -379,6 +385,10 @@ pub spec fn is_in_order(entries: [Entry], redemptions: [Redemption]) -> Bool {
 
 pub spec fn count_of(kind: EntryKind, month: YearMonth, entries: [Entry]) -> Int {
   entries.count(entry => entry.kind == kind and entry.pool == month)
+}
+
+pub spec fn Ledger.is_posted_past(self, date: Date) -> Bool {
+  @last_posted is some(last) and last > date
 }
 
 pub spec fn Ledger.accepts_day(self, date: Date, redemptions: [Redemption]) -> Bool {

@@ -29,6 +29,9 @@ pub fn journal_of(edit ledger: Ledger, steps: [Step]) -> List<Entry> {
     if start.pools.get(entry.pool) is some(pool) { not pool.is_closed }
   }
 
+  // No entry is dated before a day that was already posted.
+  claim every entry in result { not start.is_posted_past(entry.date) }
+
   // Only a reversal takes revenue back.
   claim every entry in result { entry.amount >= 0 or entry.kind == :reversal }
 
