@@ -6,7 +6,6 @@
 4. **Should a rate below what's already been redeemed be refused?** The spec says that a revision posts a catch-up, and also that the state's value is never recognized. Where the catch-up would take the state's share or value that's been spent, the package refuses the revision. The alternative is to use the pool's actual rate in its place.
 5. **How should a mistyped date be corrected?** Dates aren't compared with today's. A day that's posted as 2072 blocks every day up to it, and a revision with that date blocks every day that names its pool. The only way back is an earlier saved ledger. The alternative is for each call to take today's date, and refuse a later one.
 6. **What should happen to a redemption from a closed pool?** It refuses the whole day, even if it's for zero, and can't be recorded anywhere. The alternative is to accept it against the pool's remainder, which would change its closing report.
-7. **Does posting a day lock the dates before it?** It only does for redemptions. A pool that's had no entry since February can still be revised or closed as of February after August is posted, which may put revenue in a period that's been reported. The alternative is to refuse any date before the last posted day.
 
 ## Rules that must always hold
 1. We never recognize more than a pool's expected breakage.
@@ -17,13 +16,15 @@
 6. Every redemption is counted once, in its own pool, and a call that's refused changes nothing.
 7. A closing report accounts for every cent that was sold, and a closed pool never changes again.
 8. A saved ledger reads back as it was, even with an excess. One that no calls could have made, in this version or an earlier one, is refused.
+9. No entry or closing is dated before a day that was already posted.
 
 ## Other rules
 - A rate of zero isn't allowed, since all of a pool's breakage would be due before anything had been redeemed.
 - A pool can't owe the state more than was sold, or have more redeemed than was sold. Refunds, reloads and changes to the value sold or owed aren't supported.
 - Customers may redeem into the state's share. If less is left at closing than was registered as owed, the report gives the state all that's left.
 - One bad line refuses the whole day, which can then be corrected and posted again. If it has several faults, the refusal names just one. Redemptions that arrive after their day was posted go in a later day.
-- Nothing on a pool can be dated before its month of issue or its latest entry.
+- Nothing on a pool can be dated before its month of issue, its latest entry or the last posted day, and the refusal names the latest of those. A pool that's unregistered or closed is refused as such, whatever the date.
+- A month can be registered after later days have been posted.
 - A pool that's past its expected total keeps its rate as long as that leaves no excess, as when it has no breakage.
 - An entry is returned even if its amount is zero. A pool that a day doesn't name gets none.
 - A revision that leaves the expected breakage the same is a catch-up of zero.

@@ -41,6 +41,8 @@ fn main() {
 | `close(month, date)` | Closes a pool for good, and reports the value that was neither redeemed, recognized nor owed to the state. It posts no revenue. |
 | `pools[month]` | A pool's `terms`, `redeemed`, `recognized`, `excess()` and `actual_rate()`. This panics for a month that isn't registered, where `pools.get(month)` returns none. |
 
+A revision or a closing can be dated on the last posted day, but not before it, since those days may have been reported.
+
 A call that's refused fails with a `Refusal` that says why. An `Amount` is from 0 to 92,233,720,368,547,758.07, and a `Rate` is above 0 and at most 1, with six decimal places. Read them from text with `read_amount` and `read_rate`, which return none for anything else. To keep a ledger between runs, use `json.encode(ledger)` and `json.decode<Ledger>(text)`.
 
 **If customers redeem more than was expected,** the package lowers the estimate by itself. Revenue that doesn't fit in what's neither redeemed nor owed to the state is an *excess*. If a day would leave a pool with one, the pool is first revised, on that date, to the actual rate that it will have after the day, rounded up. It gets two entries in a row: that reversal, even if it's zero, and then the recognition. So book every entry, and don't expect one for each pool. The new rate stays until the next revision. demo/main.stet shows it (`stet run demo/main.stet`).
@@ -57,9 +59,10 @@ For pools of any size, and any sequence of calls on a ledger that's new or was r
 - Only a reversal is negative, and a revision is a reversal exactly when the expected breakage fell. No call takes revenue back unless the pool's rate rose.
 - A day's redemptions are each counted once, in their own pool, and a day that's been posted can never be posted again.
 - A day gives one recognition for each pool that it names, in the order first named, and changes no other pool. If it changes a pool's rate, one reversal comes just before that, and brings the earlier redemptions to their target at the new rate. Each entry has the call's date, and its pool's cumulative amount.
+- No entry or closing is dated before a day that was already posted. A call that's refused as backdated names the earliest date that the pool would take.
 - A pool is open from the first day of its month until it's closed, and its `as_of` is that day or the date of its latest entry or closing. A closed pool never changes again.
 - Valid calls are accepted. A call that's refused changes nothing, and its reason is true, including the pool, date or amount that it names.
-- A closing report adds up to the value sold. It only gives the state less than was registered if there's no revenue and no remainder. Any open pool can be closed, after revising it to its actual rate if it has redemptions.
+- A closing report adds up to the value sold. It only gives the state less than was registered if there's no revenue and no remainder. Any open pool can be closed on any date that it takes, after revising it to its actual rate if it has redemptions.
 - A ledger that's saved as JSON reads back equal.
 - The package never overflows or panics.
 

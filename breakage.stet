@@ -265,11 +265,9 @@ fn totals_by_pool(redemptions: [Redemption]) -> Map<YearMonth, Amount> fails Ref
 // is refused if it would take the state's share, or value that's been spent.
 pub fn Ledger.revise(edit self, month: YearMonth, date: Date, rate: Rate) -> Entry fails Refusal {
   claim succeeds
-    == ((old @pools).get(month) is some(before)
-      and before.accepts(date)
-      and before.covers_catch_up_to(rate))
+    == ((old self).accepts(month, date) and (old @pools)[month].covers_catch_up_to(rate))
   claim if fails reason {
-    if (old @pools).get(month) is some(before) and before.accepts(date) {
+    if (old self).accepts(month, date) and (old @pools).get(month) is some(before) {
       before.actual_rate() is some(actual)
         and reason == :rate_too_low(month, actual)
         and rate < min(actual, before.terms.rate)
@@ -285,17 +283,17 @@ pub fn Ledger.revise(edit self, month: YearMonth, date: Date, rate: Rate) -> Ent
 
   claim @changes_only(month, old self)
 
+  @check_not_posted_past(month, date)
   edit found = @pools.get(month) else fail :unknown_pool(month)
   found.revise(date, rate)
 }
 
 // Closes a pool for good, and reports what remains of it. This posts no revenue.
 pub fn Ledger.close(edit self, month: YearMonth, date: Date) -> Closing fails Refusal {
-  claim succeeds
-    == ((old @pools).get(month) is some(before) and before.accepts(date) and before.excess() == 0)
+  claim succeeds == ((old self).accepts(month, date) and (old @pools)[month].excess() == 0)
   claim if fails reason {
-    if (old @pools).get(month) is some(before) and before.accepts(date) {
-      reason == :overrecognized(month, before.excess())
+    if (old self).accepts(month, date) {
+      reason == :overrecognized(month, (old @pools)[month].excess())
     } else {
       (old self).refuses(month, date, reason)
     }
@@ -315,8 +313,18 @@ pub fn Ledger.close(edit self, month: YearMonth, date: Date) -> Closing fails Re
 
   claim @changes_only(month, old self)
 
+  @check_not_posted_past(month, date)
   edit found = @pools.get(month) else fail :unknown_pool(month)
   found.close(date)
+}
+
+// Days that are posted may have been reported, so nothing can be dated before the last one. A pool
+// that's unregistered or closed is left to be refused as such.
+fn Ledger.check_not_posted_past(self, month: YearMonth, date: Date) fails Refusal {
+  last = @last_posted else return
+  if date < last and @pools.get(month) is some(found) and not found.is_closed {
+    fail :backdated(month, max(last, found.as_of))
+  }
 }
 
 // What one more pool's entries add to a day's.
@@ -391,6 +399,11 @@ pub spec fn Ledger.is_posted_past(self, date: Date) -> Bool {
   @last_posted is some(last) and last > date
 }
 
+// Whether a month's pool can take a revision or a closing on a date.
+pub spec fn Ledger.accepts(self, month: YearMonth, date: Date) -> Bool {
+  @pools.get(month) is some(found) and found.accepts(date) and not @is_posted_past(date)
+}
+
 pub spec fn Ledger.accepts_day(self, date: Date, redemptions: [Redemption]) -> Bool {
   (if @last_posted is some(last) { date > last }) and every line in redemptions {
     @pools.get(line.pool) is some(found)
@@ -403,7 +416,8 @@ pub spec fn Ledger.accepts_day(self, date: Date, redemptions: [Redemption]) -> B
 pub spec fn Ledger.refuses(self, month: YearMonth, date: Date, reason: Refusal) -> Bool {
   found = @pools.get(month) else return reason == :unknown_pool(month)
   if found.is_closed { return reason == :closed(month) }
-  date < found.as_of and reason == :backdated(month, found.as_of)
+  earliest = if @last_posted is some(last) and last > found.as_of { last } else { found.as_of }
+  date < earliest and reason == :backdated(month, earliest)
 }
 
 // Whether `reason` is true of a day. If several of its pools are at fault, it may name any of them.

@@ -124,7 +124,7 @@ pub proof fn a_saved_ledger_reads_back(ledger: Ledger) {
 
 // No pool is ever stuck open, since revising it to its actual rate lets it close.
 pub fn settle(edit ledger: Ledger, month: YearMonth, date: Date) {
-  proved require ledger.pools.get(month) is some(pool) and pool.accepts(date)
+  proved require ledger.accepts(month, date)
   claim succeeds and ledger.pools[month].is_closed
 
   if ledger.pools[month].actual_rate() is some(rate) { _ = ledger.revise(month, date, rate) }

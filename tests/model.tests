@@ -11,6 +11,7 @@ import breakage { Amount, Entry, Ledger, Money, Rate, Redemption, Terms }
 // total.
 type PoolIndex = Int where 0 <= it <= 1
 type Thousandths = Int where 0 <= it <= 1000
+type DaysBack = Int where 0 <= it <= 2
 
 // A pool is either registered, or was saved with some redemptions, which may have left an excess.
 type Opening { sold: Amount, rate: Rate, owed: Thousandths, saved: Thousandths? }
@@ -18,16 +19,18 @@ type Opening { sold: Amount, rate: Rate, owed: Thousandths, saved: Thousandths? 
 type Step =
   | redeem(PoolIndex, Thousandths)
   | redeem_both(Thousandths)
-  | revise(PoolIndex, Rate)
-  | close(PoolIndex)
+  | revise(PoolIndex, Rate, DaysBack)
+  | close(PoolIndex, DaysBack)
 
-// Amounts are in cents, and the rate is in millionths. `posted` adds up the package's entries.
+// Amounts are in cents, and the rate is in millionths. `posted` adds up the package's entries, and
+// `earliest` is the date of the latest entry or of the last posted day, whichever is later.
 type Model {
   sold: Int,
   rate: Int,
   owed: Int,
   redeemed: Int = 0,
   posted: Int = 0,
+  earliest: Date,
   is_closed: Bool = false,
 }
 
@@ -50,6 +53,8 @@ fn Model.target(self) -> Int {
 fn Model.unspoken_for(self) -> Int { max(@sold - @redeemed - @owed, 0) }
 
 fn Model.book(edit self, entry: Entry) {
+  expect entry.date >= @earliest
+  @earliest = entry.date
   @posted += entry.amount.units
   expect @posted == @target() and entry.cumulative.units == @posted
   expect entry.excess.units == max(@posted - @unspoken_for(), 0)
@@ -121,11 +126,17 @@ fn redeem(
   }
 
   expect entries.is_empty()
+  for edit model in models { model.earliest = date }
 }
 
 fn revise(edit ledger: Ledger, edit model: Model, month: YearMonth, date: Date, rate: Rate) {
   if model.is_closed {
     expect ledger.revise(month, date, rate) fails :closed(_)
+    return
+  }
+
+  if date < model.earliest {
+    expect ledger.revise(month, date, rate) fails :backdated(month, model.earliest)
     return
   }
 
@@ -148,6 +159,8 @@ fn revise(edit ledger: Ledger, edit model: Model, month: YearMonth, date: Date, 
 fn close(edit ledger: Ledger, edit model: Model, month: YearMonth, date: Date) {
   if model.is_closed {
     expect ledger.close(month, date) fails :closed(_)
+  } else if date < model.earliest {
+    expect ledger.close(month, date) fails :backdated(month, model.earliest)
   } else if model.posted > model.unspoken_for() {
     expect ledger.close(month, date) fails :overrecognized(_, _)
   } else {
@@ -160,7 +173,13 @@ fn ledger_of(openings: [Opening], edit models: List<Model>) -> Ledger {
   var saved = List<Text>()
   for i, opening in openings {
     sold = opening.sold.units
-    var model = Model { sold, rate: opening.rate.units, owed: part_of(sold, opening.owed) }
+    var model = Model {
+      sold,
+      rate: opening.rate.units,
+      owed: part_of(sold, opening.owed),
+      earliest: day(0),
+    }
+
     if opening.saved is some(share) {
       model.redeemed = part_of(sold, share)
       model.posted = model.target()
@@ -187,8 +206,9 @@ test "the ledger agrees with the model" (openings: [Opening; 2], steps: List<Ste
     match step {
       :redeem(i, share) => redeem(edit ledger, edit models, date, [i], share)
       :redeem_both(share) => redeem(edit ledger, edit models, date, [1, 0], share)
-      :revise(i, rate) => revise(edit ledger, edit models[i], month_of(i), date, rate)
-      :close(i) => close(edit ledger, edit models[i], month_of(i), date)
+      :revise(i, rate, back) =>
+        revise(edit ledger, edit models[i], month_of(i), day(at + 1 - back), rate)
+      :close(i, back) => close(edit ledger, edit models[i], month_of(i), day(at + 1 - back))
     }
 
     for i, model in models {
@@ -201,7 +221,9 @@ test "the ledger agrees with the model" (openings: [Opening; 2], steps: List<Ste
 
 test "the largest pool doesn't drift in ten years of days" {
   var ledger = Ledger.new()
-  var models: List<Model> = [Model { sold: Int.max_value(), rate: 876_543, owed: 123_456_789 }]
+  var models: List<Model> = [
+    Model { sold: Int.max_value(), rate: 876_543, owed: 123_456_789, earliest: day(0) },
+  ]
   ledger.register(month_of(0), Terms {
     sold: Money.units(Int.max_value()),
     rate: 0.876543,

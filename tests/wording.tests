@@ -53,6 +53,18 @@ test "why a pool can't be revised" {
     == "pool 2027-01 can't catch up to a rate below its actual rate of 0.899750"
 }
 
+test "why a date is too early for a pool that later days didn't name" {
+  var ledger = Ledger.new()
+  ledger.register(january, Terms { sold: 1000, rate: 0.8, owed_to_state: 50 })
+  _ = ledger.post_day(Date { year: 2027, month: 8, day: 31 }, [])
+  _ = ledger.close(january, april(11)) catch refusal {
+    expect "{refusal}" == "pool 2027-01 can't take anything dated before 2027-08-31"
+    return
+  }
+
+  panic("the closing was accepted")
+}
+
 test "why a pool can't be closed" {
   expect wording_of((edit ledger) => _ = ledger.close(january, april(11)))
     == "pool 2027-01 can't close until a higher rate reverses 99.75 of revenue"
