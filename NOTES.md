@@ -1,16 +1,12 @@
 # Notes
 
 ## Open questions
-2. **How does the state's share reduce breakage?** All of it comes out of the value that's expected to go unredeemed: expected breakage is `sold × (1 − rate) − owed to the state`, or zero if that's negative. The other reading, `(sold − owed to the state) × (1 − rate)`, would recognize more.
-3. **What is the remainder of a closed pool?** It's taken to be the value that was neither redeemed, recognized nor owed to the state. The report also gives the expected breakage that was never recognized. Closing recognizes neither.
-4. **Should a rate below what's already been redeemed be refused?** The spec says that a revision posts a catch-up, and also that the state's value is never recognized. Where the catch-up would take the state's share or value that's been spent, the package refuses the revision. The alternative is to use the pool's actual rate in its place.
-5. **How should a mistyped date be corrected?** Dates aren't compared with today's. A day that's posted as 2072 blocks every day up to it, and a revision with that date blocks every day that names its pool. The only way back is an earlier saved ledger. The alternative is for each call to take today's date, and refuse a later one.
-6. **What should happen to a redemption from a closed pool?** It refuses the whole day, even if it's for zero, and can't be recorded anywhere. The alternative is to accept it against the pool's remainder, which would change its closing report.
+None.
 
 ## Rules that must always hold
 1. We never recognize more than a pool's expected breakage.
 2. We never recognize value that's owed to the state. No call gives a pool an excess or adds to one, so unless a pool was saved with one, its revenue fits in what's neither redeemed nor owed to the state, after every entry.
-3. A pool's entries add up to its exact target, rounded down to the cent, however large it is and however its redemptions were split into days.
+3. A pool's entries add up to its exact target at its current rate, rounded down to the cent, however large it is and however its redemptions were split into days.
 4. Once redemptions reach the expected total, all expected breakage has been recognized.
 5. Recognized revenue only falls by a reversal, and a reversal is only posted for a lowered estimate.
 6. Every redemption is counted once, in its own pool, and a call that's refused changes nothing.
@@ -19,13 +15,19 @@
 9. No entry or closing is dated before a day that was already posted.
 
 ## Other rules
+- The state's share comes wholly out of the value that's expected to go unredeemed, so expected breakage is `sold × (1 − rate) − owed to the state`, or zero if that's negative.
+- A closed pool's remainder is the value that was neither redeemed, recognized nor owed to the state. The report also gives the expected breakage that was never recognized. Closing posts no revenue.
+- A catch-up at too low a rate, which would take the state's share or value that's been spent, is refused. The pool's actual rate isn't used in its place.
+- Calls don't take today's date. The caller checks that no date is in the future.
+- A redemption from a closed pool refuses the whole day, even if it's for zero.
+- Saved ledgers aren't edited by hand, so they have no checksum.
 - A rate of zero isn't allowed, since all of a pool's breakage would be due before anything had been redeemed.
 - A pool can't owe the state more than was sold, or have more redeemed than was sold. Refunds, reloads and changes to the value sold or owed aren't supported.
 - Customers may redeem into the state's share. If less is left at closing than was registered as owed, the report gives the state all that's left.
 - One bad line refuses the whole day, which can then be corrected and posted again. If it has several faults, the refusal names just one. Redemptions that arrive after their day was posted go in a later day.
 - Nothing on a pool can be dated before its month of issue, its latest entry or the last posted day, and the refusal names the latest of those. A pool that's unregistered or closed is refused as such, whatever the date.
 - A month can be registered after later days have been posted.
-- A pool that's past its expected total keeps its rate as long as that leaves no excess, as when it has no breakage.
+- A pool that's past its expected total keeps its rate as long as that leaves no excess, as when it has no breakage. So the rate that it ends up with can depend on how its redemptions were split into days.
 - An entry is returned even if its amount is zero. A pool that a day doesn't name gets none.
 - A revision that leaves the expected breakage the same is a catch-up of zero.
 - An amount or a rate in text may have a plus sign or an exponent, as in `1e3`, but no spaces or separators.

@@ -45,6 +45,8 @@ A revision or a closing can be dated on the last posted day, but not before it, 
 
 A call that's refused fails with a `Refusal` that says why. An `Amount` is from 0 to 92,233,720,368,547,758.07, and a `Rate` is above 0 and at most 1, with six decimal places. Read them from text with `read_amount` and `read_rate`, which return none for anything else. To keep a ledger between runs, use `json.encode(ledger)` and `json.decode<Ledger>(text)`.
 
+**Check that no date is in the future before you pass it.** The package doesn't know today's date, and no call can undo one that's mistyped. A day that's posted as 2072 blocks every day, revision and closing before then, for every pool. A revision with that date blocks its pool, and every day that names it, and a closing keeps its date for good. The only way back is an earlier saved ledger.
+
 **If customers redeem more than was expected,** the package lowers the estimate by itself. Revenue that doesn't fit in what's neither redeemed nor owed to the state is an *excess*. If a day would leave a pool with one, the pool is first revised, on that date, to the actual rate that it will have after the day, rounded up. It gets two entries in a row: that reversal, even if it's zero, and then the recognition. So book every entry, and don't expect one for each pool. The new rate stays until the next revision. demo/main.stet shows it (`stet run demo/main.stet`).
 
 A ledger that an earlier version saved with an excess still reads as it was. That pool shows its `excess()`, and won't close, until a day names it, even for zero, or a revision reverses it, as one to its `actual_rate()` does.
@@ -68,6 +70,6 @@ For pools of any size, and any sequence of calls on a ledger that's new or was r
 
 The proofs assume that Stet's own libraries keep their claims, and that memory doesn't run out. They end at what a call returns, so booking each entry once, and saving the ledger along with those entries, is up to the caller.
 
-**Checked at run time:** a ledger that's read from JSON is refused if a pool's figures disagree with each other, if a pool is dated before its month, or if it has redemptions and no day was posted in or after its month. That can't catch an older copy, or an edit that gives another possible ledger, such as moving `last_posted` back to an earlier day that's still in or after those months. Either would let a day be posted again. A missing `owed_to_state` is read as zero, so a pool with no redemptions yet can lose the state's share that way. `json.decode_strict` catches that field if it's misspelled, but not if it's deleted.
+**Checked at run time:** a ledger that's read from JSON is refused if a pool's figures disagree with each other, if a pool is dated before its month, or if it has redemptions and no day was posted in or after its month. There's no checksum, so don't edit a saved ledger by hand. Reading can't catch an older copy, or an edit that gives another possible ledger, such as moving `last_posted` back to an earlier day that's still in or after those months. Either would let a day be posted again, or an entry be dated before it. A missing `owed_to_state` is read as zero, so a pool with no redemptions yet can lose the state's share that way. `json.decode_strict` catches that field if it's misspelled, but not if it's deleted.
 
 **Only tested:** the wording of each refusal, reading amounts and rates from text, and the JSON's layout. That every ledger that's read could have been made by calls, or has an excess that an earlier version could have saved, is tested on all the cases of a small world of two pools. That a day's two entries equal those of revising by hand and then posting is tested on generated pools. The tests also compare the ledger with a model in big integers.
