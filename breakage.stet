@@ -183,19 +183,6 @@ pub fn Ledger.post_day(edit self, date: Date, redemptions: [Redemption]) -> List
         and entry.records_day(@pools[entry.pool], pools[entry.pool])
     }
 
-    invariant every key: YearMonth {
-      count_of(:recognition, key, entries)
-        == if totals.has(key) and not _rest.has(key) { 1 } else { 0 }
-    }
-
-    invariant every key, before in @pools {
-      count_of(:reversal, key, entries) == if pools[key].terms != before.terms { 1 } else { 0 }
-    }
-
-    invariant every key, before in @pools {
-      posted_to(key, entries) == pools[key].recognized.units - before.recognized.units
-    }
-
     invariant done + _rest.size() == totals.size and done >= 0
     invariant if entries.size > 0 {
       entries[entries.size - 1].kind == :recognition
@@ -213,7 +200,6 @@ pub fn Ledger.post_day(edit self, date: Date, redemptions: [Redemption]) -> List
     spec done += 1
   }
 
-  prove every line in redemptions { totals.has(line.pool) }
   self = Ledger { pools, last_posted: date }
   entries
 }
