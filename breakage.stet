@@ -43,6 +43,7 @@ pub type Ledger {
   claim every month, each in @pools {
     each.redeemed == 0 or (@last_posted is some(last) and last >= month.first_day())
   }
+  claim every month, each in @pools { each.has_possible_rate(@last_posted) }
   // These also bind any method that's added later.
   claim every method { @follows(old self) }
   // Revenue is only taken back when more is expected to be redeemed.

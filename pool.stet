@@ -13,6 +13,7 @@ pub type Pool {
   pub readonly recognized: Amount,
   pub readonly as_of: Date,  // Of its closing or latest entry, or else the first day of the month.
   pub readonly is_closed: Bool,
+  pub readonly raised_from: Rate? = none,  // The rate that staff gave, if it's not the current one.
 }
   claim @redeemed <= @terms.sold and @terms.owed_to_state <= @terms.sold
   claim @recognized == @terms.target(@redeemed)
@@ -20,6 +21,7 @@ pub type Pool {
     @recognized <= max(@terms.sold - @redeemed - @terms.owed_to_state, 0)
   }
   claim @as_of >= @month.first_day()
+  claim if @raised_from is some(given) { given < @terms.rate }
 
 pub Pool is Json
 
@@ -50,6 +52,10 @@ pub data Closing {
   unrecognized_breakage: Amount,  // The part of the remainder that was expected breakage.
 }
 
+// The rate that staff last gave, by registering or revising. The pool's own is higher if customers
+// have overtaken it.
+pub fn Pool.given_rate(self) -> Rate { @raised_from else @terms.rate }
+
 // The recognized revenue that the unredeemed value no longer covers, once the state's share is set
 // aside. No call makes any, so there's only some in a pool that an earlier version saved with it.
 pub fn Pool.excess(self) -> Amount {
@@ -70,6 +76,16 @@ pub fn Pool.actual_rate(self) -> Rate? {
 
   if @redeemed == 0 { return none }
   terms.rate_covering(@redeemed, @terms.sold)
+}
+
+// Whether the days up to `last_posted` could have left this pool above the rate that staff gave, if
+// it is. A day only raises it as far as its actual rate, and leaves no excess. A revision would
+// have given it a new rate, so only a closing can have come after the last day.
+internal fn Pool.has_possible_rate(self, last_posted: Date?) -> Bool {
+  if @raised_from is none { return true }
+  last = last_posted else return false
+  actual = @actual_rate() else return false
+  @excess() == 0 and (@is_closed or @as_of <= last) and @terms.rate <= actual
 }
 
 // A card that's been redeemed isn't unclaimed property, so the state is never owed more than is
@@ -104,17 +120,17 @@ internal fn Pool.redeem(edit self, date: Date, amount: Amount) -> List<Entry> fa
   @check_accepts(date)
   if amount > @terms.sold - @redeemed { fail :redeemed_more_than_sold(@month) }
 
-  // If the expected breakage won't fit in what's left, customers have overtaken the estimate. All
-  // of it would be recognized, so some would be the state's or already spent.
   redeemed: Amount = @redeemed + amount
+  fitted = @terms.fitted_to(redeemed)
   var entries = List<Entry>()
-  if @terms.expected_breakage() > max(@available() - amount, 0) {
-    entries.push(@revise(date, terms.rate_covering(redeemed, @terms.sold)))
+  if fitted != @terms {
+    proof terms.target_follows_the_estimate(fitted, @terms, @redeemed)
+    entries.push(@post(date, :reversal, fitted, @given_rate(), @redeemed))
   }
 
   // The entry can't be negative, because more redemptions never lower the target.
   proof terms.target_rises_with_redemptions(@terms, @redeemed, redeemed)
-  entries.push(@post(date, :recognition, @terms, redeemed))
+  entries.push(@post(date, :recognition, @terms, @given_rate(), redeemed))
   entries
 }
 
@@ -129,7 +145,7 @@ internal fn Pool.revise(edit self, date: Date, rate: Rate) -> Entry fails Refusa
   revised = Terms { ..@terms, rate }
   if revised.expects_less_than(@terms) {
     proof terms.target_follows_the_estimate(revised, @terms, @redeemed)
-    @post(date, :reversal, revised, @redeemed)
+    @post(date, :reversal, revised, rate, @redeemed)
   } else {
     // A rate below the actual one counts value that's already been spent as breakage.
     if revised.target(@redeemed) > max(@recognized, @available()) {
@@ -137,7 +153,7 @@ internal fn Pool.revise(edit self, date: Date, rate: Rate) -> Entry fails Refusa
     }
 
     proof terms.target_follows_the_estimate(@terms, revised, @redeemed)
-    @post(date, :catch_up, revised, @redeemed)
+    @post(date, :catch_up, revised, rate, @redeemed)
   }
 }
 
@@ -171,13 +187,21 @@ fn Pool.check_accepts(self, date: Date) fails Refusal {
 
 // Every entry is the difference between two rounded targets, and is never rounded itself. That's
 // what keeps entries from drifting.
-fn Pool.post(edit self, date: Date, kind: EntryKind, new_terms: Terms, redeemed: Amount) -> Entry {
-  proved require @accepts(date)
+fn Pool.post(
+  edit self,
+  date: Date,
+  kind: EntryKind,
+  new_terms: Terms,
+  given_rate: Rate,
+  redeemed: Amount,
+) -> Entry {
+  proved require @accepts(date) and given_rate <= new_terms.rate
   proved require redeemed <= new_terms.sold and new_terms.owed_to_state <= new_terms.sold
 
   recognized = new_terms.target(redeemed)
   amount: Money = recognized - @recognized
-  self = Pool { ..self, terms: new_terms, redeemed, recognized, as_of: date }
+  raised_from = if given_rate < new_terms.rate { some(given_rate) } else { none }
+  self = Pool { ..self, terms: new_terms, redeemed, recognized, as_of: date, raised_from }
   Entry { pool: @month, date, kind, amount, cumulative: recognized, excess: @excess() }
 }
 
@@ -194,6 +218,7 @@ pub spec fn Pool.covers_catch_up_to(self, rate: Rate) -> Bool {
 pub spec fn Pool.is_new(self, month: YearMonth, terms: Terms) -> Bool {
   @month == month
     and @terms == terms
+    and @given_rate() == terms.rate
     and @redeemed == 0
     and @recognized == 0
     and @as_of == Date { year: month.year, month: month.month, day: 1 }
@@ -213,6 +238,7 @@ pub spec fn Pool.follows(self, earlier: Pool) -> Bool {
 pub spec fn Pool.has_redeemed(self, cents: Int, earlier: Pool) -> Bool {
   @redeemed.units == earlier.redeemed.units + cents
     and @excess() == 0
+    and @given_rate() == earlier.given_rate()
     and @terms == Terms { ..earlier.terms, rate: @terms.rate }
     and (@terms.rate > earlier.terms.rate
       or (@terms == earlier.terms and @recognized >= earlier.recognized))
@@ -281,6 +307,7 @@ pub spec fn Entry.records(self, before: Pool, after: Pool) -> Bool {
 pub spec fn Entry.records_revision(self, before: Pool, after: Pool, rate: Rate) -> Bool {
   @records(before, after)
     and after.terms == Terms { ..before.terms, rate }
+    and after.given_rate() == rate
     and after.redeemed == before.redeemed
     and if after.terms.exact_breakage() < before.terms.exact_breakage() {
       @kind == :reversal and @amount <= 0
@@ -294,6 +321,7 @@ pub spec fn Closing.reports(self, before: Pool, after: Pool) -> Bool {
   after.is_closed
     and after.as_of == @date
     and after.terms == before.terms
+    and after.given_rate() == before.given_rate()
     and after.redeemed == before.redeemed
     and @pool == before.month
     and @pool == after.month

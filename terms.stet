@@ -43,6 +43,16 @@ pub fn Terms.target(self, redeemed: Amount) -> Amount {
   to_cents(scaled, u64(@rate.units))
 }
 
+// These terms, at the actual rate if their own would leave an excess once `redeemed` is redeemed.
+internal fn Terms.fitted_to(self, redeemed: Amount) -> Terms {
+  proved require redeemed <= @sold and @owed_to_state <= @sold
+
+  // If the expected breakage won't fit in what's left, customers have overtaken the estimate. All
+  // of it would be recognized, so some would be the state's or already spent.
+  if @expected_breakage() <= max(@sold - redeemed - @owed_to_state, 0) { return self }
+  Terms { ..self, rate: rate_covering(redeemed, @sold) }
+}
+
 // The lowest rate at which `redeemed` is no more than was expected.
 internal fn rate_covering(redeemed: Amount, sold: Amount) -> Rate {
   proved require 0 < redeemed <= sold

@@ -85,6 +85,21 @@ test "a refused day changes no rate, and a pool with no breakage keeps its own" 
   expect ledger.pools[january].terms.rate == 0.9 and ledger.pools[february].terms.rate == 0.8
 }
 
+test "a pool keeps the rate that staff last gave, however often its own is raised" {
+  var ledger = one_pool(usual)
+  expect ledger.pools[january].given_rate() == 0.8
+  _ = ledger.post_day(day(1), [line(january, 820)])
+  _ = ledger.post_day(day(2), [line(january, 20)])
+  expect ledger.revise(january, day(2), 0.5) fails :rate_too_low(january, 0.84)
+  expect ledger.pools[january].terms.rate == 0.84 and ledger.pools[january].given_rate() == 0.8
+
+  rate: Rate = each(0.84, 0.9)
+  _ = ledger.revise(january, day(2), rate)
+  _ = ledger.post_day(day(3), [line(january, 80)])
+  _ = ledger.close(january, day(3))
+  expect ledger.pools[january].terms.rate == 0.92 and ledger.pools[january].given_rate() == rate
+}
+
 test "a saved excess stays until a day names its pool, even for zero" {
   var ledger = json.decode<Ledger>(saved_with_excess)
   expect json.encode(ledger) == saved_with_excess
@@ -122,6 +137,12 @@ test "the two entries are what revising and then posting would give" (
 
     [recognition] = by_hand.post_day(date, lines) else panic("the rate needs no more raising")
     expected.push(recognition)
-    expect entries == expected and ledger == by_hand
+    expect entries == expected and pool.given_rate() == rate
+
+    // The ledgers differ only in the rate that staff gave, so one more revision makes them equal.
+    var confirmed = copy ledger
+    expect confirmed.revise(january, date, pool.terms.rate).amount == 0
+    expect by_hand.revise(january, date, pool.terms.rate).amount == 0
+    expect confirmed == by_hand
   }
 }

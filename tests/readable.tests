@@ -75,9 +75,10 @@ fn saved_by_any_calls() -> Set<Text> {
 fn with_old_excesses(take texts: Set<Text>) -> Set<Text> {
   for month in [january, february] {
     for as_of in dates {
-      raised = pool_text(month, 1, 2, 0, as_of, false)
-      kept = pool_text(month, 0.5, 2, 1, as_of, false)
-      for text in texts.keys() { texts.add(text.replace(raised, kept)) }
+      raised = pool_text(month, 1, 0.5, 2, 0, as_of, false)
+      revised = pool_text(month, 1, none, 2, 0, as_of, false)
+      kept = pool_text(month, 0.5, none, 2, 1, as_of, false)
+      for text in texts.keys() { texts.add(text.replace(raised, kept).replace(revised, kept)) }
     }
   }
 
@@ -87,15 +88,17 @@ fn with_old_excesses(take texts: Set<Text>) -> Set<Text> {
 fn pool_text(
   month: YearMonth,
   rate: Rate,
+  raised_from: Rate?,
   redeemed: Amount,
   recognized: Amount,
   as_of: Date,
   is_closed: Bool,
 ) -> Text {
+  given = if raised_from is some(lower) { ",\"raised_from\":{lower}" } else { "" }
   "\"{month}\":\{\"month\":\"{month}\","
     + "\"terms\":\{\"sold\":2.00,\"rate\":{rate},\"owed_to_state\":0.00\}"
     + ",\"redeemed\":{redeemed},\"recognized\":{recognized}"
-    + ",\"as_of\":\"{as_of}\",\"is_closed\":{is_closed}\}"
+    + ",\"as_of\":\"{as_of}\",\"is_closed\":{is_closed}{given}\}"
 }
 
 // Every way to write a pool in this world, whether or not it makes sense.
@@ -106,8 +109,9 @@ fn pool_texts(month: YearMonth) -> List<Text> {
       for as_of in dates {
         for is_closed in [false, true] {
           texts.extend(
-            rates.map(rate => pool_text(month, rate, redeemed, recognized, as_of, is_closed))
+            rates.map(rate => pool_text(month, rate, none, redeemed, recognized, as_of, is_closed))
           )
+          texts.push(pool_text(month, 1, 0.5, redeemed, recognized, as_of, is_closed))
         }
       }
     }

@@ -27,6 +27,25 @@ test "a saved ledger carries on where it left off" {
     == 90
 }
 
+// The same pool, had it redeemed 820 that day.
+const saved_raised = `{"pools":{"2027-01":{"month":"2027-01","terms":{"sold":1000.00,"rate":0.820000,"owed_to_state":50.00},"redeemed":820.00,"recognized":130.00,"as_of":"2027-01-04","is_closed":false,"raised_from":0.800000}},"last_posted":"2027-01-04"}`
+
+test "the rate that staff gave is saved, and is the current one if it wasn't" {
+  var ledger = Ledger.new()
+  ledger.register(january, Terms { sold: 1000, rate: 0.8, owed_to_state: 50 })
+  _ = ledger.post_day(first_day, [Redemption { pool: january, amount: 820 }])
+  expect json.encode(ledger) == saved_raised
+  expect json.decode<Ledger>(saved_raised).pools[january].given_rate() == 0.8
+
+  earlier = saved_raised.replace(`,"raised_from":0.800000`, "")
+  expect json.decode<Ledger>(earlier).pools[january].given_rate() == 0.82
+}
+
+test "a saved rate can only have been raised from a lower one" {
+  lowered = saved_raised.replace("0.800000", each("0.820000", "0.900000"))
+  expect complaint_about(lowered) == `"pools.*": breaks a rule on "terms" and "raised_from"`
+}
+
 test "a saved ledger that breaks a rule is refused" {
   (good, bad) = each(
     (`"recognized":75.00`, `"recognized":75.01`),
