@@ -422,7 +422,10 @@ pub spec fn Ledger.refuses_day(
     :already_registered(_)
       | :owed_more_than_sold(_)
       | :overrecognized(_, _)
-      | :rate_too_low(_, _) => false
+      | :rate_too_low(_, _)
+      | :refunded_more_than_left(_)
+      | :owed_less_than_zero(_)
+      | :sold_more_than_largest(_) => false
   }
 }
 

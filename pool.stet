@@ -3,6 +3,7 @@
 import json { Json }
 import time { Date, YearMonth }
 
+import ./day { Totals }
 import ./refusal { Refusal }
 import ./terms { Amount, Money, Rate, Terms }
 
@@ -27,8 +28,8 @@ pub Pool is Json
 
 pub type EntryKind =
   | recognition  // For a day's redemptions. Its amount is zero or more.
-  | catch_up     // For a revised rate that didn't lower the expected breakage. Zero or more.
-  | reversal     // For a revised rate that lowered the expected breakage. Zero or less.
+  | catch_up     // For any other revision or amendment. Zero or more.
+  | reversal     // For a rate that lowered the expected breakage, or an amendment that's negative.
 
 // One posting of breakage revenue.
 pub data Entry {
@@ -47,7 +48,7 @@ pub data Closing {
   sold: Amount,
   redeemed: Amount,
   recognized: Amount,
-  owed_to_state: Amount,  // As registered, or all that's unredeemed if that's less.
+  owed_to_state: Amount,  // What's owed, or all that's unredeemed if that's less.
   remainder: Amount,
   unrecognized_breakage: Amount,  // The part of the remainder that was expected breakage.
 }
@@ -132,6 +133,34 @@ internal fn Pool.redeem(edit self, date: Date, amount: Amount) -> List<Entry> fa
   proof terms.target_rises_with_redemptions(@terms, @redeemed, redeemed)
   entries.push(@post(date, :recognition, @terms, @given_rate(), redeemed))
   entries
+}
+
+// Changes the value sold and owed, and then redeems. Returns the entry that brings the earlier
+// redemptions to their new target, and then the recognition.
+internal fn Pool.amend(edit self, date: Date, totals: Totals) -> List<Entry> fails Refusal {
+  @check_accepts(date)
+  sold = totals.sold + @terms.sold.units
+  owed = totals.owed + @terms.owed_to_state.units
+  spent = totals.redeemed + @redeemed.units
+
+  // Too large a refund also leaves more redeemed than sold, so it has to be tested for first.
+  if sold < @redeemed.units { fail :refunded_more_than_left(@month) }
+  if owed < 0 { fail :owed_less_than_zero(@month) }
+  if sold > Int.max_value() { fail :sold_more_than_largest(@month) }
+  if spent > sold { fail :redeemed_more_than_sold(@month) }
+  if owed > sold { fail :owed_more_than_sold(@month) }
+
+  // A few early redemptions can overtake a young pool's estimate, and mustn't set its rate for
+  // good.
+  rate = if date.year_month() == @month { @given_rate() } else { @terms.rate }
+  redeemed: Amount = Money.units(Int(spent))
+  amended = Terms { sold: Money.units(Int(sold)), rate, owed_to_state: Money.units(Int(owed)) }
+  fitted = amended.fitted_to(redeemed)
+
+  kind: EntryKind = if fitted.target(@redeemed) < @recognized { :reversal } else { :catch_up }
+  proof terms.target_rises_with_redemptions(fitted, @redeemed, redeemed)
+  first = @post(date, kind, fitted, @given_rate(), @redeemed)
+  [first, @post(date, :recognition, fitted, @given_rate(), redeemed)]
 }
 
 internal fn Pool.revise(edit self, date: Date, rate: Rate) -> Entry fails Refusal {

@@ -14,6 +14,9 @@ pub type Refusal =
   | closed(YearMonth)
   | overrecognized(YearMonth, excess: Amount)
   | rate_too_low(YearMonth, actual: Rate)
+  | refunded_more_than_left(YearMonth)
+  | owed_less_than_zero(YearMonth)
+  | sold_more_than_largest(YearMonth)
 
 Refusal is Shown {
   fn text(self) -> Text {
@@ -29,6 +32,9 @@ Refusal is Shown {
         "pool {month} can't close until a higher rate reverses {excess} of revenue"
       :rate_too_low(month, actual) =>
         "pool {month} can't catch up to a rate below its actual rate of {actual}"
+      :refunded_more_than_left(month) => "pool {month} can't refund more than is left"
+      :owed_less_than_zero(month) => "pool {month} can't owe the state less than zero"
+      :sold_more_than_largest(month) => "pool {month} can't hold more than the largest amount"
     }
   }
 }
