@@ -9,6 +9,7 @@ must not panic
 import json { Json }
 import time { Date, YearMonth }
 
+import ./day { Totals }
 import ./pool { are_days_entries, open_pool }
 import ./refusal
 import ./terms
@@ -18,6 +19,8 @@ pub type Amount = terms.Amount
 pub type Fraction = terms.Fraction
 pub type Rate = terms.Rate
 pub type Terms = terms.Terms
+pub type Line = day.Line
+pub type LineKind = day.LineKind
 pub type Pool = pool.Pool
 pub type Entry = pool.Entry
 pub type EntryKind = pool.EntryKind
@@ -46,10 +49,19 @@ pub type Ledger {
   claim every month, each in @pools { each.has_possible_rate(@last_posted) }
   // These also bind any method that's added later.
   claim every method { @follows(old self) }
-  // Revenue is only taken back when more is expected to be redeemed.
+  // Revenue is only taken back for a lowered estimate.
   claim every method {
     every month, before in old @pools {
       @pools.get(month) is some(now)
+        and (now.recognized >= before.recognized or now.terms.is_lower_estimate_than(before.terms))
+    }
+  }
+  // Only a day's lines change the value sold or owed. Without them, revenue is only taken back when
+  // more is expected to be redeemed.
+  claim every method except [post_lines, post_totals] {
+    every month, before in old @pools {
+      @pools.get(month) is some(now)
+        and now.terms == Terms { ..before.terms, rate: now.terms.rate }
         and (now.recognized >= before.recognized or now.terms.rate > before.terms.rate)
     }
   }
@@ -160,56 +172,46 @@ pub fn Ledger.post_day(edit self, date: Date, redemptions: [Redemption]) -> List
 
   claim if succeeds { is_in_order(result, redemptions) }
 
+  @check_is_new_day(date)
+  @post_totals(date, totals_by_pool(redemptions))
+}
+
+// Posts all of one day's lines, of any kind, in place of `post_day`. Only each pool's totals count,
+// and pools come in the order first named. One that only has redemptions is posted as by
+// `post_day`. Any other is amended, and gets a catch-up or a reversal and then its recognition.
+pub fn Ledger.post_lines(edit self, date: Date, lines: [Line]) -> List<Entry> fails Refusal {
+  @check_is_new_day(date)
+  @post_totals(date, day.totals_of(lines))
+}
+
+fn Ledger.check_is_new_day(self, date: Date) fails Refusal {
   if @last_posted is some(last) and date <= last { fail :day_not_after(last) }
+}
+
+fn Ledger.post_totals(edit self, date: Date, totals: Map<YearMonth, Totals>) -> List<Entry>
+    fails Refusal {
+  proved require @is_new_day(date)
 
   // The work is done on a copy, so that one bad line leaves the whole day unposted.
   var pools = copy @pools, entries = List<Entry>()
-  totals = totals_by_pool(redemptions)
-  spec var done = 0
   for month, total in totals {
-    invariant every key, _ in totals { _rest.has(key) or @pools.has(key) }
-    invariant every key, before in @pools {
-      pools.get(key) is some(now)
-        and if totals.has(key) and not _rest.has(key) {
-          before.accepts(date) and now.has_redeemed(totals[key].units, before)
-        } else {
-          now == before
-        }
-    }
-
-    invariant every entry in entries {
-      totals.has(entry.pool)
-        and not _rest.has(entry.pool)
-        and entry.date == date
-        and entry.records_day(@pools[entry.pool], pools[entry.pool])
-    }
-
-    invariant done + _rest.size() == totals.size and done >= 0
-    invariant if entries.size > 0 {
-      entries[entries.size - 1].kind == :recognition
-        and done > 0
-        and entries[entries.size - 1].pool == totals.entry_list()[done - 1].key
-    }
-
-    invariant is_in_order(entries, redemptions)
-
     edit found = pools.get(month) else fail :unknown_pool(month)
-    added = found.redeem(date, total)
-    prove month == totals.entry_list()[done].key
-    proof adding_a_pool(entries, added, month, found.terms != @pools[month].terms, redemptions)
-    entries.extend(added)
-    spec done += 1
+    entries.extend(found.post_totals(date, total))
   }
 
   self = Ledger { pools, last_posted: date }
   entries
 }
 
-fn totals_by_pool(redemptions: [Redemption]) -> Map<YearMonth, Amount> fails Refusal {
+fn totals_by_pool(redemptions: [Redemption]) -> Map<YearMonth, Totals> fails Refusal {
   claim if succeeds {
     every month: YearMonth {
-      (result.get(month) else 0).units == redeemed_from(month, redemptions)
+      (result.get(month) else Totals {}).redeemed == redeemed_from(month, redemptions)
     }
+  }
+
+  claim if succeeds {
+    every _, total in result { total == Totals { redeemed: total.redeemed } }
   }
 
   claim if succeeds {
@@ -229,19 +231,19 @@ fn totals_by_pool(redemptions: [Redemption]) -> Map<YearMonth, Amount> fails Ref
     }
   }
 
-  var totals = Map<YearMonth, Amount>()
+  var totals = Map<YearMonth, Totals>()
   for at, line in redemptions {
     invariant every month: YearMonth { totals.has(month) == (first_line(redemptions, month) < at) }
 
     invariant every month: YearMonth {
-      (totals.get(month) else 0).units == redeemed_from(month, redemptions[..at])
+      (totals.get(month) else Totals {}).redeemed == redeemed_from(month, redemptions[..at])
     }
 
-    so_far: Money = totals.get(line.pool) else 0
+    edit total = totals.get_or_insert(line.pool, Totals {})
+    total.redeemed += line.amount.units
 
-    // No pool can have sold as much as a total that overflows.
-    totals[line.pool] =
-      so_far.checked_add(line.amount) else fail :redeemed_more_than_sold(line.pool)
+    // No pool can have sold more than the largest amount.
+    if total.redeemed > Int.max_value() { fail :redeemed_more_than_sold(line.pool) }
   }
 
   totals
@@ -382,6 +384,10 @@ pub spec fn count_of(kind: EntryKind, month: YearMonth, entries: [Entry]) -> Int
   entries.count(entry => entry.kind == kind and entry.pool == month)
 }
 
+pub spec fn Ledger.is_new_day(self, date: Date) -> Bool {
+  if @last_posted is some(last) { date > last }
+}
+
 pub spec fn Ledger.is_posted_past(self, date: Date) -> Bool {
   @last_posted is some(last) and last > date
 }
@@ -392,7 +398,7 @@ pub spec fn Ledger.accepts(self, month: YearMonth, date: Date) -> Bool {
 }
 
 pub spec fn Ledger.accepts_day(self, date: Date, redemptions: [Redemption]) -> Bool {
-  (if @last_posted is some(last) { date > last }) and every line in redemptions {
+  @is_new_day(date) and every line in redemptions {
     @pools.get(line.pool) is some(found)
       and found.accepts(date)
       and found.redeemed.units + redeemed_from(line.pool, redemptions) <= found.terms.sold.units

@@ -80,13 +80,16 @@ pub fn Pool.actual_rate(self) -> Rate? {
 }
 
 // Whether the days up to `last_posted` could have left this pool above the rate that staff gave, if
-// it is. A day only raises it as far as its actual rate, and leaves no excess. A revision would
-// have given it a new rate, so only a closing can have come after the last day.
+// it is. A day only raises it as far as its actual rate, and leaves no excess. It only stays above
+// that after a sale in a later month. A revision would have given it a new rate, so only a closing
+// can have come after the last day.
 internal fn Pool.has_possible_rate(self, last_posted: Date?) -> Bool {
   if @raised_from is none { return true }
   last = last_posted else return false
   actual = @actual_rate() else return false
-  @excess() == 0 and (@is_closed or @as_of <= last) and @terms.rate <= actual
+  @excess() == 0
+    and (@is_closed or @as_of <= last)
+    and (@terms.rate <= actual or (@as_of.year_month() > @month and last.year_month() > @month))
 }
 
 // A card that's been redeemed isn't unclaimed property, so the state is never owed more than is
@@ -102,6 +105,12 @@ internal fn open_pool(month: YearMonth, terms: Terms) -> Pool fails Refusal {
 
   if terms.owed_to_state > terms.sold { fail :owed_more_than_sold(month) }
   Pool { month, terms, redeemed: 0, recognized: 0, as_of: month.first_day(), is_closed: false }
+}
+
+internal fn Pool.post_totals(edit self, date: Date, totals: Totals) -> List<Entry> fails Refusal {
+  if totals.is_amended { return @amend(date, totals) }
+  if totals.redeemed > Int.max_value() { fail :redeemed_more_than_sold(@month) }
+  @redeem(date, Money.units(Int(totals.redeemed)))
 }
 
 // Returns the recognition, after a reversal if the estimate had to be lowered first.
@@ -256,9 +265,7 @@ pub spec fn Pool.is_new(self, month: YearMonth, terms: Terms) -> Bool {
 
 // Whether this pool has only moved forward since it was `earlier`. A closed one can't move at all.
 pub spec fn Pool.follows(self, earlier: Pool) -> Bool {
-  @terms.sold == earlier.terms.sold
-    and @terms.owed_to_state == earlier.terms.owed_to_state
-    and @redeemed >= earlier.redeemed
+  @redeemed >= earlier.redeemed
     and @as_of >= earlier.as_of
     and if earlier.is_closed { self == earlier }
 }

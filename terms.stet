@@ -16,7 +16,7 @@ pub type Fraction = Decimal(6)
 
 const million = 1_000_000
 
-// The state's share can't be more than the value sold. `Ledger.register` refuses terms where it is.
+// The state's share can't be more than the value sold. The ledger refuses terms where it is.
 pub data Terms { sold: Amount, rate: Rate, owed_to_state: Amount = 0 }
 
 // The value that's expected to be neither redeemed nor owed to the state, rounded down to the cent.
@@ -140,6 +140,14 @@ pub spec fn Terms.exact_redemptions(self) -> Int { @sold.units * @rate.units }
 // The expected breakage, in millionths of a cent.
 pub spec fn Terms.exact_breakage(self) -> Int {
   max((@sold.units - @owed_to_state.units) * 1_000_000 - @exact_redemptions(), 0)
+}
+
+// Whether these terms expect less breakage than `other` does, either in all or for each dollar
+// that's expected to be redeemed.
+pub spec fn Terms.is_lower_estimate_than(self, other: Terms) -> Bool {
+  opaque
+  @exact_breakage() < other.exact_breakage()
+    or @exact_breakage() * other.exact_redemptions() < other.exact_breakage() * @exact_redemptions()
 }
 
 // Whether `cents` is the exact target, rounded down, after `redeemed` cents of redemptions.

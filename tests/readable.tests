@@ -4,7 +4,7 @@
 import json
 import time { Date, YearMonth }
 
-import breakage { Amount, Ledger, Rate, Redemption, Terms }
+import breakage { Amount, Ledger, Line, Rate, Terms }
 
 const january = YearMonth { year: 2027, month: 1 }
 const february = YearMonth { year: 2027, month: 2 }
@@ -23,11 +23,19 @@ const dates: List<Date> = [
   Date { year: 2027, month: 2, day: 2 },
 ]
 
-type Call = post_day(List<Redemption>) | revise(YearMonth, Rate) | close(YearMonth)
+type Call = post_lines(List<Line>) | revise(YearMonth, Rate) | close(YearMonth)
 
-// The lines that a day can have for one pool.
-fn lines_for(pool: YearMonth) -> List<List<Redemption>> {
-  [[], [Redemption { pool, amount: 1 }], [Redemption { pool, amount: 2 }]]
+// The lines that a day can have for one pool. A refund of half lets the other half overtake its
+// estimate, and a sale brings it back to its full value.
+fn lines_for(pool: YearMonth) -> List<List<Line>> {
+  redemption = Line { pool, kind: :redemption, amount: 1 }
+  [
+    [],
+    [redemption],
+    [redemption, redemption],
+    [redemption, Line { pool, kind: :refund, amount: 1 }],
+    [Line { pool, kind: :sale, amount: 1 }],
+  ]
 }
 
 fn all_calls() -> List<Call> {
@@ -37,7 +45,7 @@ fn all_calls() -> List<Call> {
   }
 
   for first in lines_for(january) {
-    for second in lines_for(february) { calls.push(:post_day(first + second)) }
+    for second in lines_for(february) { calls.push(:post_lines(first + second)) }
   }
 
   calls
@@ -45,7 +53,7 @@ fn all_calls() -> List<Call> {
 
 fn make_call(edit ledger: Ledger, call: Call, date: Date) {
   match call {
-    :post_day(lines) => _ = ledger.post_day(date, lines)
+    :post_lines(lines) => _ = ledger.post_lines(date, lines)
     :revise(month, rate) => _ = ledger.revise(month, date, rate)
     :close(month) => _ = ledger.close(month, date)
   }
@@ -63,11 +71,14 @@ fn saved_by_any_calls() -> Set<Text> {
       for call in calls {
         var next = copy ledger
         make_call(edit next, call, date) catch _ { continue }
+        if next.pools.any((_, pool) => pool.terms.sold > terms.sold) { continue }
         if seen.add(json.encode(next)) { waiting.push(next) }
       }
     }
   }
 
+  // The others were only steps on the way, since `pool_text` always has the full value sold.
+  seen.retain(text => text.count(`"sold":2.00`) == 2)
   seen
 }
 

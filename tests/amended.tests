@@ -1,0 +1,195 @@
+// A day can have sales, refunds and changes in what's owed to the state, which amend their pools.
+
+import json
+import time { Date, YearMonth }
+
+import breakage {
+  Amount, Closing, Entry, EntryKind, Ledger, Line, LineKind, Money, Rate, Redemption, Terms,
+}
+
+const january = YearMonth { year: 2027, month: 1 }
+const february = YearMonth { year: 2027, month: 2 }
+const largest: Amount = 92_233_720_368_547_758.07
+
+fn jan(day: Int) -> Date { Date.of(2027, 1, day) else panic("that's a date") }
+
+fn feb(day: Int) -> Date { Date.of(2027, 2, day) else panic("that's a date") }
+
+// One of January's lines.
+fn line(kind: LineKind, amount: Amount) -> Line { Line { pool: january, kind, amount } }
+
+// One of January's entries, with no excess.
+fn entry(date: Date, kind: EntryKind, amount: Money, cumulative: Amount) -> Entry {
+  Entry { pool: january, date, kind, amount, cumulative }
+}
+
+// January's entries for a day that amends it, and has no redemptions.
+fn restated(date: Date, kind: EntryKind, amount: Money, cumulative: Amount) -> List<Entry> {
+  [entry(date, kind, amount, cumulative), entry(date, :recognition, 0, cumulative)]
+}
+
+fn Ledger.rate(self) -> Rate { @pools[january].terms.rate }
+
+fn nothing_sold() -> Ledger {
+  var ledger = Ledger.new()
+  ledger.register(january, Terms { sold: 0, rate: 0.8 })
+  ledger
+}
+
+// January has recognized 75.
+fn partly_redeemed() -> Ledger {
+  var ledger = Ledger.new()
+  ledger.register(january, Terms { sold: 1000, rate: 0.8, owed_to_state: 50 })
+  _ = ledger.post_day(feb(1), [Redemption { pool: january, amount: 400 }])
+  ledger
+}
+
+test "a month is fed in daily, and only each day's totals count" {
+  var ledger = nothing_sold()
+  expect ledger.post_lines(jan(4), [line(:redemption, 100), line(:sale, 600), line(:more_owed, 30)])
+    == [entry(jan(4), :catch_up, 0, 0), entry(jan(4), :recognition, 18.75, 18.75)]
+
+  lines = [line(:sale, 450), line(:refund, 50), line(:more_owed, 20), line(:redemption, 300)]
+  expect ledger.post_lines(jan(5), lines)
+    == [entry(jan(5), :catch_up, 0, 18.75), entry(jan(5), :recognition, 56.25, 75)]
+  expect ledger.post_lines(jan(6), [line(:redemption, 80)]) == [entry(jan(6), :recognition, 15, 90)]
+}
+
+test "early redemptions don't set a young pool's rate for good" {
+  var first = nothing_sold()
+  expect first.post_lines(jan(1), [line(:sale, 100), line(:redemption, 95)])
+    == [entry(jan(1), :catch_up, 0, 0), entry(jan(1), :recognition, 5, 5)]
+  expect first.rate() == 0.95 and first.pools[january].given_rate() == 0.8
+
+  var ledger = json.decode<Ledger>(json.encode(first))
+  expect ledger.post_lines(jan(2), [line(:sale, 10)]) == restated(jan(2), :catch_up, 9.99, 14.99)
+  expect ledger.rate() == 0.863637
+  expect ledger.post_lines(jan(3), [line(:sale, 890)]) == restated(jan(3), :catch_up, 8.76, 23.75)
+  expect ledger.rate() == 0.8
+  expect ledger.revise(january, jan(3), 0.9) == entry(jan(3), :reversal, -13.20, 10.55)
+  expect ledger.post_lines(jan(31), [line(:sale, 1000)]) == restated(jan(31), :catch_up, 0, 10.55)
+  expect ledger.rate() == 0.9
+}
+
+test "after its month, an amended pool starts from its current rate" {
+  var ledger = partly_redeemed()
+  _ = ledger.post_day(feb(2), [Redemption { pool: january, amount: 420 }])
+  expect ledger.pools[january].recognized == 130 and ledger.rate() == 0.82
+  expect ledger.post_lines(feb(3), [line(:sale, 100)]) == restated(feb(3), :catch_up, 4.54, 134.54)
+  expect ledger.rate() == 0.82
+  expect json.decode<Ledger>(json.encode(ledger)) == ledger
+}
+
+test "revenue can fall while the expected breakage rises" {
+  var ledger = partly_redeemed()
+  expect ledger.post_lines(feb(2), [line(:sale, 1000), line(:more_owed, 150)])
+    == restated(feb(2), :reversal, -25, 50)
+  expect ledger.pools[january].terms.expected_breakage() == 200 and ledger.rate() == 0.8
+  expect ledger.post_lines(feb(3), [line(:less_owed, 200)]) == restated(feb(3), :catch_up, 50, 100)
+  expect ledger.rate() == 0.8
+}
+
+test "pools come in the order first named, and close with their latest totals" {
+  var ledger = partly_redeemed()
+  ledger.register(february, Terms { sold: 0, rate: 0.9 })
+  expect ledger.post_lines(feb(2), [
+    Line { pool: february, kind: :sale, amount: 200 },
+    line(:refund, 520),
+    Line { pool: february, kind: :redemption, amount: 45 },
+  ])
+    == [
+      Entry { pool: february, date: feb(2), kind: :catch_up, amount: 0, cumulative: 0 },
+      Entry { pool: february, date: feb(2), kind: :recognition, amount: 5, cumulative: 5 },
+      entry(feb(2), :reversal, -45.01, 29.99),
+      entry(feb(2), :recognition, 0, 29.99),
+    ]
+  expect ledger.rate() == 0.833334
+
+  expect ledger.close(january, feb(2)) == Closing {
+    pool: january,
+    date: feb(2),
+    sold: 480,
+    redeemed: 400,
+    recognized: 29.99,
+    owed_to_state: 50,
+    remainder: 0.01,
+    unrecognized_breakage: 0,
+  }
+
+  expect refusal_of(edit ledger, feb(3), [line(:sale, 1)]) == "pool 2027-01 is closed"
+}
+
+fn refusal_of(edit ledger: Ledger, date: Date, lines: [Line]) -> Text {
+  _ = ledger.post_lines(date, lines) catch refusal { return "{refusal}" }
+  "accepted"
+}
+
+test "a day that's refused says why, and changes nothing" {
+  (lines, wording): (List<Line>, Str) = each(
+    ([line(:refund, 600.01)], "pool 2027-01 can't refund more than is left"),
+    (
+      [line(:refund, 600), line(:redemption, 0.01)],
+      "pool 2027-01 can't have more redeemed than was sold",
+    ),
+    ([line(:less_owed, 50.01)], "pool 2027-01 can't owe the state less than zero"),
+    ([line(:more_owed, 950.01)], "pool 2027-01 can't owe the state more than was sold"),
+    ([line(:sale, largest)], "pool 2027-01 can't hold more than the largest amount"),
+    (
+      [line(:sale, 5), Line { pool: february, kind: :sale, amount: 5 }],
+      "pool 2027-02 isn't registered",
+    ),
+    (
+      [line(:redemption, largest), line(:redemption, largest)],
+      "pool 2027-01 can't have more redeemed than was sold",
+    ),
+  )
+  var ledger = partly_redeemed()
+  expect refusal_of(edit ledger, feb(2), lines) == wording
+  expect ledger == partly_redeemed()
+}
+
+test "a day's lines may pass the largest amount on the way to their totals" {
+  var ledger = partly_redeemed()
+  expect ledger.post_lines(feb(2), [line(:sale, largest), line(:refund, largest)])
+    == restated(feb(2), :catch_up, 0, 75)
+
+  kinds: List<LineKind> = [:refund, :more_owed, :sale, :less_owed]
+  lines = kinds.flat_map(kind => List.filled(3, line(kind, largest)))
+  expect ledger.post_lines(feb(3), lines) == restated(feb(3), :catch_up, 0, 75)
+}
+
+test "a line for zero amends its pool" {
+  var ledger = partly_redeemed()
+  kind: LineKind = each(:sale, :refund, :more_owed, :less_owed)
+  expect ledger.post_lines(feb(2), [line(kind, 0)]) == restated(feb(2), :catch_up, 0, 75)
+}
+
+test "a day is posted once, by either call, and not before a pool's month" {
+  var ledger = partly_redeemed()
+  ledger.register(YearMonth { year: 2027, month: 3 }, Terms { sold: 0, rate: 0.8 })
+  early = Line { pool: YearMonth { year: 2027, month: 3 }, kind: :sale, amount: 5 }
+  expect refusal_of(edit ledger, feb(28), [early])
+    == "pool 2027-03 can't take anything dated before 2027-03-01"
+
+  expect ledger.post_lines(feb(1), [line(:sale, 5)]) fails :day_not_after(feb(1))
+  expect ledger.post_lines(feb(2), []) == []
+  expect ledger.post_day(feb(2), []) fails :day_not_after(feb(2))
+}
+
+test "a pool that an earlier version saved starts again from the rate that it had" {
+  var ledger = json.decode<Ledger>(
+    `{"pools":{"2027-01":{"month":"2027-01","terms":{"sold":100.00,"rate":0.950000,"owed_to_state":0.00},"redeemed":95.00,"recognized":5.00,"as_of":"2027-01-01","is_closed":false}},"last_posted":"2027-01-01"}`
+  )
+  expect ledger.pools[january].given_rate() == 0.95
+  expect ledger.post_lines(jan(2), [line(:sale, 900)]) == restated(jan(2), :catch_up, 0, 5)
+  expect ledger.rate() == 0.95
+}
+
+test "a pool that was saved with an excess has none once it's amended" {
+  var ledger = json.decode<Ledger>(
+    `{"pools":{"2027-01":{"month":"2027-01","terms":{"sold":1000.00,"rate":0.800000,"owed_to_state":50.00},"redeemed":820.00,"recognized":150.00,"as_of":"2027-02-02","is_closed":false}},"last_posted":"2027-02-02"}`
+  )
+  expect ledger.pools[january].excess() == 20
+  expect ledger.post_lines(feb(3), [line(:less_owed, 20)]) == restated(feb(3), :catch_up, 0, 150)
+  expect ledger.rate() == 0.82 and ledger.pools[january].excess() == 0
+}
