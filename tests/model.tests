@@ -4,7 +4,7 @@ import big { Nat }
 import json
 import time { Date, YearMonth }
 
-import breakage { Amount, Entry, Ledger, Money, Rate, Redemption, Terms }
+import breakage { Amount, Entry, Ledger, Line, LineKind, Money, Rate, Redemption, Terms }
 
 // There are only two pools, so that steps often name the same one. An amount is drawn as
 // thousandths of a pool's value, so that a few days can take a pool of any size past its expected
@@ -19,14 +19,16 @@ type Opening { sold: Amount, rate: Rate, owed: Thousandths, saved: Thousandths? 
 type Step =
   | redeem(PoolIndex, Thousandths)
   | redeem_both(Thousandths)
+  | post_lines(List<(PoolIndex, LineKind, Thousandths)>)
   | revise(PoolIndex, Rate, DaysBack)
   | close(PoolIndex, DaysBack)
 
-// Amounts are in cents, and the rate is in millionths. `posted` adds up the package's entries, and
+// Amounts are in cents, and rates are in millionths. `posted` adds up the package's entries, and
 // `earliest` is the date of the latest entry or of the last posted day, whichever is later.
 type Model {
   sold: Int,
   rate: Int,
+  given_rate: Int,
   owed: Int,
   redeemed: Int = 0,
   posted: Int = 0,
@@ -81,6 +83,43 @@ fn Model.redeem(edit self, month: YearMonth, cents: Int, edit entries: List<Entr
   expect recognition.excess == 0
 }
 
+fn total_of(kind: LineKind, lines: [Line]) -> i128 {
+  lines.sum(line => if line.kind == kind { i128(line.amount.units) } else { 0 })
+}
+
+// This pool with its totals after its lines for a day, or none if it has to refuse them.
+fn Model.after(self, lines: [Line]) -> Model? {
+  sold = total_of(:sale, lines) - total_of(:refund, lines) + @sold
+  owed = total_of(:more_owed, lines) - total_of(:less_owed, lines) + @owed
+  redeemed = total_of(:redemption, lines) + @redeemed
+  if @is_closed or redeemed > sold or not 0 <= owed <= sold <= Int.max_value() { return none }
+  Model { ..self, sold: Int(sold), owed: Int(owed), redeemed: Int(redeemed) }
+}
+
+// Books the two entries of a day that amends this pool, from the front of `entries`.
+fn Model.amend(
+  edit self,
+  month: YearMonth,
+  date: Date,
+  take after: Model,
+  edit entries: List<Entry>,
+) {
+  if date <= month.last_day() { after.rate = @given_rate }
+  if after.target() > after.unspoken_for() { after.rate = after.actual_rate() }
+
+  self = Model { ..after, redeemed: @redeemed }
+  first = entries.remove(0)
+  @book(first)
+  expect first.pool == month and first.excess == 0
+  expect first.kind == if first.amount < 0 { :reversal } else { :catch_up }
+
+  @redeemed = after.redeemed
+  recognition = entries.remove(0)
+  @book(recognition)
+  expect recognition.pool == month and recognition.kind == :recognition and recognition.amount >= 0
+  expect recognition.excess == 0
+}
+
 fn Model.terms(self) -> Terms {
   Terms { sold: Money.units(@sold), rate: Rate.units(@rate), owed_to_state: Money.units(@owed) }
 }
@@ -129,6 +168,38 @@ fn redeem(
   for edit model in models { model.earliest = date }
 }
 
+fn post_lines(edit ledger: Ledger, edit models: List<Model>, date: Date, lines: [Line]) {
+  var months = List<YearMonth>()
+  for line in lines { months.push_unique(line.pool) }
+  own_lines = months.map(month => lines.filter(line => line.pool == month))
+
+  for at, month in months {
+    if models[month.month - 1].after(own_lines[at]) is none {
+      expect ledger.post_lines(date, lines) fails :closed(_)
+        | :redeemed_more_than_sold(_)
+        | :owed_more_than_sold(_)
+        | :refunded_more_than_left(_)
+        | :owed_less_than_zero(_)
+        | :sold_more_than_largest(_)
+      return
+    }
+  }
+
+  var entries = ledger.post_lines(date, lines)
+  for at, month in months {
+    edit model = models[month.month - 1]
+    after = model.after(own_lines[at]) else panic("the day was valid")
+    if own_lines[at].all(line => line.kind == :redemption) {
+      model.redeem(month, after.redeemed - model.redeemed, edit entries)
+    } else {
+      model.amend(month, date, after, edit entries)
+    }
+  }
+
+  expect entries.is_empty()
+  for edit model in models { model.earliest = date }
+}
+
 fn revise(edit ledger: Ledger, edit model: Model, month: YearMonth, date: Date, rate: Rate) {
   if model.is_closed {
     expect ledger.revise(month, date, rate) fails :closed(_)
@@ -147,6 +218,7 @@ fn revise(edit ledger: Ledger, edit model: Model, month: YearMonth, date: Date, 
 
   before = model.breakage()
   model.rate = rate.units
+  model.given_rate = rate.units
   entry = ledger.revise(month, date, rate)
   model.book(entry)
   if model.breakage().compare(before) < 0 {
@@ -176,6 +248,7 @@ fn ledger_of(openings: [Opening], edit models: List<Model>) -> Ledger {
     var model = Model {
       sold,
       rate: opening.rate.units,
+      given_rate: opening.rate.units,
       owed: part_of(sold, opening.owed),
       earliest: day(0),
     }
@@ -206,6 +279,15 @@ test "the ledger agrees with the model" (openings: [Opening; 2], steps: List<Ste
     match step {
       :redeem(i, share) => redeem(edit ledger, edit models, date, [i], share)
       :redeem_both(share) => redeem(edit ledger, edit models, date, [1, 0], share)
+      :post_lines(drawn) => {
+        lines = drawn.map(((i, kind, share)) => Line {
+          pool: month_of(i),
+          kind,
+          amount: Money.units(part_of(openings[i].sold.units, share)),
+        })
+
+        post_lines(edit ledger, edit models, date, lines)
+      }
       :revise(i, rate, back) =>
         revise(edit ledger, edit models[i], month_of(i), day(at + 1 - back), rate)
       :close(i, back) => close(edit ledger, edit models[i], month_of(i), day(at + 1 - back))
@@ -214,15 +296,54 @@ test "the ledger agrees with the model" (openings: [Opening; 2], steps: List<Ste
     for i, model in models {
       pool = ledger.pools[month_of(i)]
       expect pool.redeemed.units == model.redeemed and pool.recognized.units == model.posted
-      expect pool.terms == model.terms()
+      expect pool.terms == model.terms() and pool.given_rate().units == model.given_rate
     }
+
+    expect json.decode<Ledger>(json.encode(ledger)) == ledger
+  }
+}
+
+// Many of the days of lines above are refused. Here each day's amounts are
+// drawn from what the pool can take, so its rate is often raised, and its month ends after three
+// days.
+test "a pool that's fed in daily agrees with the model" (
+  rate: Rate,
+  days: List<(u32, Thousandths, Thousandths, Thousandths)>,
+) {
+  pool = month_of(1)
+  var ledger = Ledger.new()
+  ledger.register(pool, Terms { sold: 0, rate })
+  unused = Model { sold: 0, rate: rate.units, given_rate: rate.units, owed: 0, earliest: day(0) }
+  var models: List<Model> = [unused, unused]
+  for at, (sales, refunded, redeemed, owed) in days {
+    model = models[1]
+    left = model.sold + sales - model.redeemed
+    refunds = part_of(left, refunded)
+    amounts: List<(LineKind, Int)> = [
+      (:redemption, part_of(left - refunds, redeemed)),
+      (:less_owed, model.owed),
+      (:refund, refunds),
+      (:more_owed, part_of(model.sold + sales - refunds, owed) / 10),
+      (:sale, Int(sales)),
+    ]
+
+    lines = amounts.map(((kind, cents)) => Line { pool, kind, amount: Money.units(cents) })
+    post_lines(edit ledger, edit models, day(25 + at), lines)
+    expect ledger.last_posted == day(25 + at) and ledger.pools[pool].terms == models[1].terms()
+    expect json.decode<Ledger>(json.encode(ledger)) == ledger
   }
 }
 
 test "the largest pool doesn't drift in ten years of days" {
   var ledger = Ledger.new()
   var models: List<Model> = [
-    Model { sold: Int.max_value(), rate: 876_543, owed: 123_456_789, earliest: day(0) },
+    Model {
+      sold: Int.max_value(),
+      rate: 876_543,
+      given_rate: 876_543,
+      owed: 123_456_789,
+      earliest: day(0),
+    },
   ]
   ledger.register(month_of(0), Terms {
     sold: Money.units(Int.max_value()),
