@@ -9,10 +9,12 @@ must not panic
 import json { Json }
 import time { Date, YearMonth }
 
-import ./day { Totals }
+import ./day { Totals, change_to, first_line_for, has_line_for }
 import ./pool { are_days_entries, open_pool }
 import ./refusal
 import ./terms
+
+pub type Change = day.Change
 
 pub type Money = terms.Money
 pub type Amount = terms.Amount
@@ -46,7 +48,7 @@ pub type Ledger {
   claim every month, each in @pools {
     each.redeemed == 0 or (@last_posted is some(last) and last >= month.first_day())
   }
-  claim every month, each in @pools { each.has_possible_rate(@last_posted) }
+  claim every _, each in @pools { each.has_possible_rate(@last_posted) }
   // These also bind any method that's added later.
   claim every method { @follows(old self) }
   // Revenue is only taken back for a lowered estimate.
@@ -180,6 +182,74 @@ pub fn Ledger.post_day(edit self, date: Date, redemptions: [Redemption]) -> List
 // and pools come in the order first named. One that only has redemptions is posted as by
 // `post_day`. Any other is amended, and gets a catch-up or a reversal and then its recognition.
 pub fn Ledger.post_lines(edit self, date: Date, lines: [Line]) -> List<Entry> fails Refusal {
+  claim if fails { identical(self, old self) }
+  claim succeeds
+    == ((old self).is_new_day(date) and every line in lines {
+      (old self).accepts_change(line.pool, date, change_to(line.pool, lines))
+    })
+
+  claim if fails reason {
+    if (old self).is_new_day(date) {
+      any line in lines {
+        (old self).refuses_change(line.pool, date, change_to(line.pool, lines), reason)
+      }
+    } else {
+      old @last_posted is some(last) and reason == :day_not_after(last)
+    }
+  }
+
+  claim if succeeds { @last_posted == date }
+  claim every month: YearMonth { @pools.has(month) == (old @pools).has(month) }
+
+  // Each line is counted once, in its own pool, and any other pool is left alone.
+  claim if succeeds {
+    every month, before in old @pools {
+      if has_line_for(month, lines) {
+        @pools[month].has_posted(date, change_to(month, lines), before)
+      }
+    }
+  }
+
+  claim every month: YearMonth {
+    has_line_for(month, lines) or @pools.get(month) == (old @pools).get(month)
+  }
+
+  claim if succeeds {
+    every month: YearMonth {
+      @recognized_by(month) == (old self).recognized_by(month) + posted_to(month, result)
+    }
+  }
+
+  claim if succeeds {
+    every entry in result {
+      entry.date == date
+        and has_line_for(entry.pool, lines)
+        and (old @pools).get(entry.pool) is some(before)
+        and entry.records_change(change_to(entry.pool, lines), before, @pools[entry.pool])
+    }
+  }
+
+  // A pool gets a recognition exactly when the day names it, and one other entry exactly when it's
+  // amended or its rate changes.
+  claim if succeeds {
+    every month: YearMonth {
+      count_of(:recognition, month, result) == if has_line_for(month, lines) { 1 } else { 0 }
+    }
+  }
+
+  claim if succeeds {
+    every month, before in old @pools {
+      count_of(:catch_up, month, result) + count_of(:reversal, month, result)
+        == if change_to(month, lines).is_amended or @pools[month].terms != before.terms {
+          1
+        } else {
+          0
+        }
+    }
+  }
+
+  claim if succeeds { is_in_line_order(result, lines) }
+
   @check_is_new_day(date)
   @post_totals(date, day.totals_of(lines))
 }
@@ -191,12 +261,120 @@ fn Ledger.check_is_new_day(self, date: Date) fails Refusal {
 fn Ledger.post_totals(edit self, date: Date, totals: Map<YearMonth, Totals>) -> List<Entry>
     fails Refusal {
   proved require @is_new_day(date)
+  claim if fails { identical(self, old self) }
+  claim succeeds
+    == every month, total in totals { (old self).accepts_change(month, date, total.exact()) }
+  claim if fails reason {
+    any month, total in totals {
+      (old self).refuses_change(month, date, total.exact(), reason)
+    }
+  }
+
+  claim if succeeds { @last_posted == date }
+  claim every month: YearMonth { @pools.has(month) == (old @pools).has(month) }
+  claim every month: YearMonth {
+    totals.has(month) or @pools.get(month) == (old @pools).get(month)
+  }
+
+  claim if succeeds {
+    every month, before in old @pools {
+      if totals.has(month) {
+        @pools[month].has_posted(date, totals[month].exact(), before)
+      }
+    }
+  }
+
+  claim if succeeds {
+    every month: YearMonth {
+      @recognized_by(month) == (old self).recognized_by(month) + posted_to(month, result)
+    }
+  }
+
+  claim if succeeds {
+    every entry in result {
+      totals.has(entry.pool)
+        and (old @pools).get(entry.pool) is some(before)
+        and entry.records_change(totals[entry.pool].exact(), before, @pools[entry.pool])
+    }
+  }
+
+  claim if succeeds {
+    every month: YearMonth {
+      count_of(:recognition, month, result) == if totals.has(month) { 1 } else { 0 }
+    }
+  }
+
+  claim if succeeds {
+    every month, before in old @pools {
+      is_amended = totals.has(month) and totals[month].is_amended
+      count_of(:catch_up, month, result) + count_of(:reversal, month, result)
+        == if is_amended or @pools[month].terms != before.terms { 1 } else { 0 }
+    }
+  }
+
+  claim if succeeds { is_in_order_of(result, totals) }
 
   // The work is done on a copy, so that one bad line leaves the whole day unposted.
   var pools = copy @pools, entries = List<Entry>()
+  spec var done = 0
   for month, total in totals {
+    invariant every key, _ in totals { _rest.has(key) or @pools.has(key) }
+    invariant every key: YearMonth { pools.has(key) == @pools.has(key) }
+    invariant every key, before in @pools {
+      pools.get(key) is some(now)
+        and if totals.has(key) and not _rest.has(key) {
+          before.accepts(date)
+            and before.has_room_for(totals[key].exact())
+            and now.has_posted(date, totals[key].exact(), before)
+        } else {
+          now == before
+        }
+    }
+
+    invariant every _, now in pools { now.has_possible_rate(date) }
+    invariant every entry in entries {
+      totals.has(entry.pool)
+        and not _rest.has(entry.pool)
+        and entry.records_change(totals[entry.pool].exact(), @pools[entry.pool], pools[entry.pool])
+    }
+
+    invariant every key: YearMonth {
+      count_of(:recognition, key, entries)
+        == if totals.has(key) and not _rest.has(key) { 1 } else { 0 }
+    }
+
+    invariant every key, before in @pools {
+      count_of(:catch_up, key, entries) + count_of(:reversal, key, entries)
+        == if totals.has(key)
+            and not _rest.has(key)
+            and (totals[key].is_amended or pools[key].terms != before.terms) {
+              1
+            } else {
+              0
+            }
+    }
+
+    invariant done + _rest.size() == totals.size and done >= 0
+    invariant if entries.size > 0 {
+      entries[entries.size - 1].kind == :recognition
+        and done > 0
+        and entries[entries.size - 1].pool == totals.entry_list()[done - 1].key
+    }
+
+    invariant is_in_order_of(entries, totals)
+
     edit found = pools.get(month) else fail :unknown_pool(month)
-    entries.extend(found.post_totals(date, total))
+    added = found.post_totals(date, total)
+    prove month == totals.entry_list()[done].key
+    proof adding_a_pool(
+      entries,
+      added,
+      month,
+      total.is_amended or found.terms != @pools[month].terms,
+      totals,
+    )
+    entries.extend(added)
+    spec done += 1
   }
 
   self = Ledger { pools, last_posted: date }
@@ -211,7 +389,7 @@ fn totals_by_pool(redemptions: [Redemption]) -> Map<YearMonth, Totals> fails Ref
   }
 
   claim if succeeds {
-    every _, total in result { total == Totals { redeemed: total.redeemed } }
+    every _, total in result { not total.is_amended }
   }
 
   claim if succeeds {
@@ -237,6 +415,10 @@ fn totals_by_pool(redemptions: [Redemption]) -> Map<YearMonth, Totals> fails Ref
 
     invariant every month: YearMonth {
       (totals.get(month) else Totals {}).redeemed == redeemed_from(month, redemptions[..at])
+    }
+
+    invariant every _, total in totals {
+      total.redeemed <= Int.max_value() and not total.is_amended
     }
 
     edit total = totals.get_or_insert(line.pool, Totals {})
@@ -321,24 +503,26 @@ proof fn adding_a_pool(
   entries: [Entry],
   added: [Entry],
   month: YearMonth,
-  is_revised: Bool,
-  redemptions: [Redemption],
+  is_restated: Bool,
+  totals: Map<YearMonth, Totals>,
 ) {
-  require are_days_entries(added, month, is_revised) and is_in_order(entries, redemptions)
+  require are_days_entries(added, month, is_restated) and is_in_order_of(entries, totals)
   require if entries.size > 0 {
     entries[entries.size - 1].kind == :recognition
-      and first_line(redemptions, entries[entries.size - 1].pool) < first_line(redemptions, month)
+      and are_neighbors(totals, entries[entries.size - 1].pool, month)
   }
 
-  claim is_in_order(entries + added, redemptions)
+  claim is_in_order_of(entries + added, totals)
   claim every key: YearMonth {
     count_of(:recognition, key, entries + added)
       == count_of(:recognition, key, entries) + if key == month { 1 } else { 0 }
   }
 
   claim every key: YearMonth {
-    count_of(:reversal, key, entries + added)
-      == count_of(:reversal, key, entries) + if key == month and is_revised { 1 } else { 0 }
+    count_of(:catch_up, key, entries + added) + count_of(:reversal, key, entries + added)
+      == count_of(:catch_up, key, entries)
+        + count_of(:reversal, key, entries)
+        + if key == month and is_restated { 1 } else { 0 }
   }
 
   claim every key: YearMonth {
@@ -380,6 +564,37 @@ pub spec fn is_in_order(entries: [Entry], redemptions: [Redemption]) -> Bool {
   }
 }
 
+// The same, for lines of any kind, where a catch-up is followed by its pool's recognition too.
+pub spec fn is_in_line_order(entries: [Entry], lines: [Line]) -> Bool {
+  opaque
+  every i in 1..entries.size {
+    if entries[i - 1].kind != :recognition {
+      entries[i].kind == :recognition and entries[i].pool == entries[i - 1].pool
+    } else {
+      first_line_for(entries[i - 1].pool, lines) < first_line_for(entries[i].pool, lines)
+    }
+  }
+}
+
+// The same, for the order of a day's totals.
+spec fn is_in_order_of(entries: [Entry], totals: Map<YearMonth, Totals>) -> Bool {
+  opaque
+  every i in 1..entries.size {
+    if entries[i - 1].kind != :recognition {
+      entries[i].kind == :recognition and entries[i].pool == entries[i - 1].pool
+    } else {
+      are_neighbors(totals, entries[i - 1].pool, entries[i].pool)
+    }
+  }
+}
+
+spec fn are_neighbors(totals: Map<YearMonth, Totals>, first: YearMonth, next: YearMonth) -> Bool {
+  opaque
+  any i in 1..totals.size {
+    totals.entry_list()[i - 1].key == first and totals.entry_list()[i].key == next
+  }
+}
+
 pub spec fn count_of(kind: EntryKind, month: YearMonth, entries: [Entry]) -> Int {
   entries.count(entry => entry.kind == kind and entry.pool == month)
 }
@@ -403,6 +618,21 @@ pub spec fn Ledger.accepts_day(self, date: Date, redemptions: [Redemption]) -> B
       and found.accepts(date)
       and found.redeemed.units + redeemed_from(line.pool, redemptions) <= found.terms.sold.units
   }
+}
+
+pub spec fn Ledger.accepts_change(self, month: YearMonth, date: Date, change: Change) -> Bool {
+  @pools.get(month) is some(found) and found.accepts(date) and found.has_room_for(change)
+}
+
+pub spec fn Ledger.refuses_change(
+  self,
+  month: YearMonth,
+  date: Date,
+  change: Change,
+  reason: Refusal,
+) -> Bool {
+  found = @pools.get(month) else return reason == :unknown_pool(month)
+  found.refuses(date, change, reason)
 }
 
 // Whether `reason` is a true one for a month's pool to take nothing on a date.

@@ -21,7 +21,7 @@ pub data Totals {
   sold: Cents = 0,  // Sales, less refunds.
   owed: Cents = 0,
   is_amended: Bool = false,  // Whether there's any line but a redemption, even for zero.
-}
+} where is_amended or (sold == 0 and owed == 0)
 
 // A list has at most 2^56 lines, and each is below 2^63.
 pub type Cents = i128 where -(1 << 119) <= it <= 1 << 119
@@ -29,9 +29,30 @@ pub type Spent = Cents where it >= 0
 
 // Adds up each pool's lines. The pools are in the order first named.
 internal fn totals_of(lines: [Line]) -> Map<YearMonth, Totals> {
+  claim every month: YearMonth { result.has(month) == has_line_for(month, lines) }
+  claim every month: YearMonth {
+    (result.get(month) else Totals {}).exact() == change_to(month, lines)
+  }
+
+  claim every i in 1..result.size {
+    first_line_for(result.entry_list()[i - 1].key, lines)
+      < first_line_for(result.entry_list()[i].key, lines)
+  }
+
   var totals = Map<YearMonth, Totals>()
-  for line in lines {
+  for at, line in lines {
+    invariant every month: YearMonth { totals.has(month) == (first_line_for(month, lines) < at) }
+    invariant every month: YearMonth {
+      (totals.get(month) else Totals {}).exact() == change_to(month, lines[..at])
+    }
+
+    invariant every _, total in totals {
+      most = at * Int.max_value()
+      total.redeemed <= most and -most <= total.sold <= most and -most <= total.owed <= most
+    }
+
     edit total = totals.get_or_insert(line.pool, Totals {})
+    if line.kind != :redemption { total.is_amended = true }
     cents = line.amount.units
     match line.kind {
       :redemption => total.redeemed += cents
@@ -40,9 +61,38 @@ internal fn totals_of(lines: [Line]) -> Map<YearMonth, Totals> {
       :more_owed => total.owed += cents
       :less_owed => total.owed -= cents
     }
-
-    if line.kind != :redemption { total.is_amended = true }
   }
 
   totals
+}
+
+// The claims are written in terms of these definitions. Their amounts are in cents.
+
+// The same as Totals, with no limit.
+pub spec data Change { redeemed: Int, sold: Int, owed: Int, is_amended: Bool }
+
+pub spec fn Totals.exact(self) -> Change {
+  Change { redeemed: @redeemed, sold: @sold, owed: @owed, is_amended: @is_amended }
+}
+
+pub spec fn change_to(month: YearMonth, lines: [Line]) -> Change {
+  Change {
+    redeemed: total_of(:redemption, month, lines),
+    sold: total_of(:sale, month, lines) - total_of(:refund, month, lines),
+    owed: total_of(:more_owed, month, lines) - total_of(:less_owed, month, lines),
+    is_amended: lines.any(line => line.pool == month and line.kind != :redemption),
+  }
+}
+
+pub spec fn total_of(kind: LineKind, month: YearMonth, lines: [Line]) -> Int {
+  lines.sum(line => if line.kind == kind and line.pool == month { line.amount.units } else { 0 })
+}
+
+pub spec fn has_line_for(month: YearMonth, lines: [Line]) -> Bool {
+  lines.any(line => line.pool == month)
+}
+
+// The index of the first line that names a month, or the number of lines if none does.
+pub spec fn first_line_for(month: YearMonth, lines: [Line]) -> Int {
+  lines.find_where(line => line.pool == month) else lines.size
 }

@@ -3,7 +3,7 @@
 import json { Json }
 import time { Date, YearMonth }
 
-import ./day { Totals }
+import ./day { Change, Totals }
 import ./refusal { Refusal }
 import ./terms { Amount, Money, Rate, Terms }
 
@@ -108,6 +108,23 @@ internal fn open_pool(month: YearMonth, terms: Terms) -> Pool fails Refusal {
 }
 
 internal fn Pool.post_totals(edit self, date: Date, totals: Totals) -> List<Entry> fails Refusal {
+  spec change = totals.exact()
+  claim succeeds == ((old self).accepts(date) and (old self).has_room_for(change))
+  claim if fails reason { (old self).refuses(date, change, reason) }
+  claim if succeeds { @has_posted(date, change, old self) }
+  claim if succeeds and (old self).has_possible_rate(date) { @has_possible_rate(date) }
+  claim if succeeds {
+    are_days_entries(result, @month, change.is_amended or @terms != old @terms)
+  }
+
+  claim if succeeds {
+    every entry in result { entry.records_change(change, old self, self) }
+  }
+
+  claim if succeeds {
+    result.sum(entry => entry.amount.units) == @recognized.units - (old @recognized).units
+  }
+
   if totals.is_amended { return @amend(date, totals) }
   if totals.redeemed > Int.max_value() { fail :redeemed_more_than_sold(@month) }
   @redeem(date, Money.units(Int(totals.redeemed)))
@@ -147,6 +164,19 @@ internal fn Pool.redeem(edit self, date: Date, amount: Amount) -> List<Entry> fa
 // Changes the value sold and owed, and then redeems. Returns the entry that brings the earlier
 // redemptions to their new target, and then the recognition.
 internal fn Pool.amend(edit self, date: Date, totals: Totals) -> List<Entry> fails Refusal {
+  spec change = totals.exact()
+  claim succeeds == ((old self).accepts(date) and (old self).has_room_for(change))
+  claim if fails reason { (old self).refuses(date, change, reason) }
+  claim if succeeds { @has_amended(date, change, old self) and @as_of == date }
+  claim if succeeds { are_days_entries(result, @month, true) }
+  claim if succeeds {
+    every entry in result { entry.records_amendment(old self, self) }
+  }
+
+  claim if succeeds {
+    result.sum(entry => entry.amount.units) == @recognized.units - (old @recognized).units
+  }
+
   @check_accepts(date)
   sold = totals.sold + @terms.sold.units
   owed = totals.owed + @terms.owed_to_state.units
@@ -168,6 +198,7 @@ internal fn Pool.amend(edit self, date: Date, totals: Totals) -> List<Entry> fai
 
   kind: EntryKind = if fitted.target(@redeemed) < @recognized { :reversal } else { :catch_up }
   proof terms.target_rises_with_redemptions(fitted, @redeemed, redeemed)
+  proof terms.target_only_falls_for_a_lower_estimate(fitted, @terms, @redeemed)
   first = @post(date, kind, fitted, @given_rate(), @redeemed)
   [first, @post(date, :recognition, fitted, @given_rate(), redeemed)]
 }
@@ -292,11 +323,106 @@ pub spec fn Pool.has_rate_due_after(self, earlier: Pool) -> Bool {
   }
 }
 
-// Whether these are one pool's recognition, after a reversal if its rate was revised.
-pub spec fn are_days_entries(entries: [Entry], month: YearMonth, is_revised: Bool) -> Bool {
-  entries.size == (if is_revised { 2 } else { 1 })
+// Whether this pool's totals would all be in range after a day's change.
+pub spec fn Pool.has_room_for(self, change: Change) -> Bool {
+  sold = @terms.sold.units + change.sold
+  @redeemed.units + change.redeemed <= sold
+    and 0 <= @terms.owed_to_state.units + change.owed <= sold <= Int.max_value()
+}
+
+// Whether `reason` is a true one for this pool to refuse a day's change.
+pub spec fn Pool.refuses(self, date: Date, change: Change, reason: Refusal) -> Bool {
+  sold = @terms.sold.units + change.sold
+  owed = @terms.owed_to_state.units + change.owed
+  match reason {
+    :closed(month) => month == @month and @is_closed
+    :backdated(month, earliest) =>
+      month == @month and not @is_closed and earliest == @as_of and date < earliest
+    :refunded_more_than_left(month) => month == @month and sold < @redeemed.units
+    :redeemed_more_than_sold(month) =>
+      month == @month and @redeemed.units <= sold < @redeemed.units + change.redeemed
+    :owed_less_than_zero(month) => month == @month and owed < 0
+    :owed_more_than_sold(month) => month == @month and owed > sold
+    :sold_more_than_largest(month) => month == @month and sold > Int.max_value()
+    else => false
+  }
+}
+
+// Whether this pool is `earlier` after a day's change.
+pub spec fn Pool.has_posted(self, date: Date, change: Change, earlier: Pool) -> Bool {
+  @month == earlier.month
+    and @as_of == date
+    and not @is_closed
+    and (@recognized >= earlier.recognized or @terms.is_lower_estimate_than(earlier.terms))
+    and if change.is_amended {
+      @has_amended(date, change, earlier)
+    } else {
+      @has_redeemed(change.redeemed, earlier)
+    }
+}
+
+// Whether this pool is `earlier` after a day that amended it, which leaves it with no excess.
+pub spec fn Pool.has_amended(self, date: Date, change: Change, earlier: Pool) -> Bool {
+  @terms.sold.units == earlier.terms.sold.units + change.sold
+    and @terms.owed_to_state.units == earlier.terms.owed_to_state.units + change.owed
+    and @redeemed.units == earlier.redeemed.units + change.redeemed
+    and @excess() == 0
+    and @given_rate() == earlier.given_rate()
+    and @has_rate_due_from(
+      if date.year == @month.year and date.month == @month.month {
+        earlier.given_rate()
+      } else {
+        earlier.terms.rate
+      }
+    )
+}
+
+// Whether this pool has its actual rate, if `start` would leave it with an excess, and otherwise
+// has that one.
+pub spec fn Pool.has_rate_due_from(self, start: Rate) -> Bool {
+  opaque
+  if Terms { ..@terms, rate: start }.target(@redeemed)
+      > max(@terms.sold - @redeemed - @terms.owed_to_state, 0) {
+    @actual_rate() == @terms.rate
+  } else {
+    @terms.rate == start
+  }
+}
+
+// Whether this is one of the entries that a day's change gave a pool.
+pub spec fn Entry.records_change(self, change: Change, before: Pool, after: Pool) -> Bool {
+  if change.is_amended { @records_amendment(before, after) } else { @records_day(before, after) }
+}
+
+// Whether this is one of the two entries that a day gave a pool that it amended.
+pub spec fn Entry.records_amendment(self, before: Pool, after: Pool) -> Bool {
+  @pool == after.month
+    and @date == after.as_of
+    and @excess == 0
+    and @cumulative <= after.recognized
+    and @has_amended_amounts(before, after)
+    and (@kind == :reversal) == (@amount < 0)
+}
+
+// The first brings the earlier redemptions to their target at the new totals and rate, and the
+// recognition goes on from there.
+pub spec fn Entry.has_amended_amounts(self, before: Pool, after: Pool) -> Bool {
+  opaque
+  midway = after.terms.target(before.redeemed)
+  if @kind == :recognition {
+    @cumulative == after.recognized and @amount == after.recognized - midway
+  } else {
+    @cumulative == midway
+      and @amount == midway - before.recognized
+      and if @kind == :reversal { after.terms.is_lower_estimate_than(before.terms) }
+  }
+}
+
+// Whether these are one pool's recognition, after one other entry if it was restated.
+pub spec fn are_days_entries(entries: [Entry], month: YearMonth, is_restated: Bool) -> Bool {
+  entries.size == (if is_restated { 2 } else { 1 })
     and entries[entries.size - 1].kind == :recognition
-    and (if is_revised { entries[0].kind == :reversal })
+    and (if is_restated { entries[0].kind != :recognition })
     and every entry in entries { entry.pool == month }
 }
 

@@ -51,6 +51,8 @@ test "the actual rate is rounded up" {
   expect pool.actual_rate() == 1
 }
 
+const amended = Totals { is_amended: true }
+
 fn amounts_of(entries: [Entry]) -> List<(EntryKind, Money)> {
   entries.map(entry => (entry.kind, entry.amount))
 }
@@ -58,16 +60,16 @@ fn amounts_of(entries: [Entry]) -> List<(EntryKind, Money)> {
 test "an amendment restates the earlier redemptions, and then recognizes the day's" {
   var pool = open_pool(january, usual)
   _ = pool.redeem(day(1), 400)
-  expect amounts_of(pool.amend(day(2), Totals { redeemed: 80_00, owed: -50_00 }))
+  expect amounts_of(pool.amend(day(2), Totals { ..amended, redeemed: 80_00, owed: -50_00 }))
     == [(:catch_up, 25), (:recognition, 20)]
-  expect amounts_of(pool.amend(day(3), Totals { sold: 1000_00, owed: 200_00 }))
+  expect amounts_of(pool.amend(day(3), Totals { ..amended, sold: 1000_00, owed: 200_00 }))
     == [(:reversal, -60), (:recognition, 0)]
   expect pool.terms == Terms { sold: 2000, rate: 0.8, owed_to_state: 200 } and pool.redeemed == 480
 }
 
 test "an amendment that moves no revenue is a catch-up, even if the estimate fell" {
   var pool = open_pool(january, usual)
-  expect amounts_of(pool.amend(day(1), Totals { owed: 100_00 }))
+  expect amounts_of(pool.amend(day(1), Totals { ..amended, owed: 100_00 }))
     == [(:catch_up, 0), (:recognition, 0)]
 }
 
@@ -77,13 +79,15 @@ test "an amended pool only starts again from the given rate in its month of issu
 
   // These are January 31, February 1 and the next year's January 1.
   (n, rate): (Int, Rate) = each((31, 0.8), (32, 0.9), (366, 0.9))
-  _ = pool.amend(day(n), Totals { sold: 1000_00 })
+  _ = pool.amend(day(n), Totals { ..amended, sold: 1000_00 })
   expect pool.terms.rate == rate and pool.given_rate() == 0.8
 }
 
 test "a pool can be refunded down to nothing" {
   var pool = open_pool(january, usual)
-  expect pool.amend(day(1), Totals { sold: -1000_00 }) fails :owed_more_than_sold(january)
-  _ = pool.amend(day(1), Totals { sold: -1000_00, owed: -50_00 })
+  expect pool.amend(day(1), Totals { ..amended, sold: -1000_00 }) fails :owed_more_than_sold(
+    january
+  )
+  _ = pool.amend(day(1), Totals { ..amended, sold: -1000_00, owed: -50_00 })
   expect pool.terms == Terms { sold: 0, rate: 0.8 }
 }

@@ -132,6 +132,10 @@ pub proof fn target_follows_the_estimate(low: Terms, high: Terms, redeemed: Amou
   claim low.target(redeemed) <= high.target(redeemed)
 }
 
+pub proof fn target_only_falls_for_a_lower_estimate(now: Terms, before: Terms, redeemed: Amount) {
+  claim if now.target(redeemed) < before.target(redeemed) { now.is_lower_estimate_than(before) }
+}
+
 // The claims are written in terms of these definitions, whose arithmetic is unbounded.
 
 // The expected redeemed value, in millionths of a cent.
