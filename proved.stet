@@ -6,11 +6,13 @@ must be proved
 import json
 import time { Date, YearMonth }
 
-import ./breakage { Entry, Ledger, Pool, Rate, Redemption, Terms, posted_to }
+import ./breakage { Entry, Ledger, Line, Pool, Rate, Redemption, Terms, posted_to }
+import ./day { change_to }
 
 pub type Step =
   | register(YearMonth, Terms)
   | post_day(Date, List<Redemption>)
+  | post_lines(Date, List<Line>)
   | revise(YearMonth, Date, Rate)
   | close(YearMonth, Date)
 
@@ -25,6 +27,10 @@ pub fn journal_of(edit ledger: Ledger, steps: [Step]) -> List<Entry> {
   }
 
   claim ledger.follows(start)
+
+  // Only lines change the value sold or owed.
+  claim steps.any(step => step is :post_lines(_, _)) or keeps_totals(ledger, start)
+
   claim every entry in result {
     if start.pools.get(entry.pool) is some(pool) { not pool.is_closed }
   }
@@ -46,17 +52,20 @@ pub fn journal_of(edit ledger: Ledger, steps: [Step]) -> List<Entry> {
   claim every entry in result { entry.excess.units <= start.excess_in(entry.pool) }
 
   var journal = List<Entry>()
-  for step in steps {
+  for at, step in steps {
     invariant every month: YearMonth {
       start.recognized_by(month) + posted_to(month, journal) == ledger.recognized_by(month)
     }
 
     invariant ledger.follows(start)
+    invariant steps[..at].any(each => each is :post_lines(_, _)) or keeps_totals(ledger, start)
     invariant every month: YearMonth { ledger.excess_in(month) <= start.excess_in(month) }
 
     match step {
       :register(month, terms) => ledger.register(month, terms) catch _ { continue }
       :post_day(date, lines) => journal.extend(ledger.post_day(date, lines) catch _ { continue })
+      :post_lines(date, lines) =>
+        journal.extend(ledger.post_lines(date, lines) catch _ { continue })
       :revise(month, date, rate) =>
         journal.push(ledger.revise(month, date, rate) catch _ { continue })
       :close(month, date) => _ = ledger.close(month, date) catch _ { continue }
@@ -64,6 +73,13 @@ pub fn journal_of(edit ledger: Ledger, steps: [Step]) -> List<Entry> {
   }
 
   journal
+}
+
+spec fn keeps_totals(ledger: Ledger, start: Ledger) -> Bool {
+  every month, before in start.pools {
+    ledger.pools.get(month) is some(now)
+      and now.terms == Terms { ..before.terms, rate: now.terms.rate }
+  }
 }
 
 // Once a day is posted, it's refused from then on, whatever is done in between.
@@ -82,6 +98,62 @@ pub fn post_twice(
   false
 }
 
+// The same for a day of lines, which neither call will post again.
+pub fn post_lines_twice(
+  edit ledger: Ledger,
+  date: Date,
+  first: [Line],
+  between: [Step],
+  second: [Line],
+) -> Bool {
+  claim if succeeds { result and not ledger.is_new_day(date) }
+
+  _ = ledger.post_lines(date, first)
+  _ = journal_of(edit ledger, between)
+  _ = ledger.post_lines(date, second) catch reason { return reason is :day_not_after(_) }
+  false
+}
+
+// A pool that's amended in its month of issue doesn't depend on its history. This posts such a day,
+// and returns a pool that was instead registered with the same totals and the rate that staff gave,
+// and had all of its redemptions on that day.
+pub fn amend_young_pool(edit ledger: Ledger, month: YearMonth, date: Date, lines: [Line]) -> Pool? {
+  proved require date.year_month() == month
+  proved require lines.any(line => line.pool == month and line.kind != :redemption)
+  claim if succeeds {
+    result is some(fresh)
+      and ledger.pools.get(month) is some(amended)
+      and fresh.terms == amended.terms
+      and fresh.recognized == amended.recognized
+  }
+
+  _ = ledger.post_lines(date, lines)
+  amended = ledger.pools[month]
+  prove change_to(month, lines).is_amended
+  prove amended.has_rate_due_from(amended.given_rate())
+  var other = Ledger.new()
+  other.register(month, Terms { ..amended.terms, rate: amended.given_rate() }) catch _ {
+    return none
+  }
+
+  spec registered = other.pools[month]
+  _ = other.post_day(date, [Redemption { pool: month, amount: amended.redeemed }]) catch _ {
+    return none
+  }
+
+  prove other.pools[month].has_redeemed(amended.redeemed.units, registered)
+  proof history_is_forgotten(amended, registered, other.pools[month])
+  other.pools[month]
+}
+
+proof fn history_is_forgotten(amended: Pool, registered: Pool, fresh: Pool) {
+  require amended.has_rate_due_from(amended.given_rate())
+  require registered.terms == Terms { ..amended.terms, rate: amended.given_rate() }
+  require registered.redeemed == 0 and fresh.has_redeemed(amended.redeemed.units, registered)
+
+  claim fresh.terms == amended.terms and fresh.recognized == amended.recognized
+}
+
 // Once a pool is closed, it gets no entry and its report stays true, whatever is done afterwards.
 pub fn close_for_good(edit ledger: Ledger, month: YearMonth, date: Date, later: [Step]) -> Bool {
   claim if succeeds { result }
@@ -91,6 +163,7 @@ pub fn close_for_good(edit ledger: Ledger, month: YearMonth, date: Date, later: 
   pool = ledger.pools[month]
   journal.all(entry => entry.pool != month)
     and pool.is_closed
+    and pool.terms.sold == closing.sold
     and pool.redeemed == closing.redeemed
     and pool.recognized == closing.recognized
 }

@@ -18,10 +18,11 @@ test "the journal takes every kind of step, and carries on after a refusal" {
   journal = journal_of(edit ledger, [
     :post_day(day(1), lines()),
     :post_day(day(1), lines()),
+    :post_lines(day(2), [Line { pool: january, kind: :more_owed, amount: 50 }]),
     :revise(january, day(2), 1),
     :close(january, day(3)),
   ])
-  expect journal.map(entry => entry.amount) == [100, -100]
+  expect journal.map(entry => entry.amount) == [100, -25, 0, -75]
   expect ledger.pools[january].is_closed
 }
 
@@ -30,6 +31,21 @@ test "neither a revision nor a closing reopens a day" {
   between: List<Step> = [:revise(january, day(1), 0.5), :close(january, day(1))]
   expect post_twice(edit ledger, day(1), lines(), between, [])
   expect ledger.pools[january].is_closed
+}
+
+test "a day of lines isn't reopened either" {
+  var ledger = one_pool()
+  sale = [Line { pool: january, kind: :sale, amount: 1 }]
+  expect post_lines_twice(edit ledger, day(1), sale, [:revise(january, day(1), 0.5)], sale)
+  expect ledger.pools[january].terms == Terms { sold: 1001, rate: 0.5 }
+}
+
+test "a young pool that was overtaken is like one that never was" {
+  var ledger = one_pool()
+  _ = ledger.post_day(day(1), [Redemption { pool: january, amount: 950 }])
+  sale = [Line { pool: january, kind: :sale, amount: 1000 }]
+  expect amend_young_pool(edit ledger, january, day(2), sale)?.recognized == 237.50
+  expect ledger.pools[january].recognized == 237.50
 }
 
 test "a closed pool gets no entry from later steps" {
