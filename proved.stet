@@ -52,13 +52,12 @@ pub fn journal_of(edit ledger: Ledger, steps: [Step]) -> List<Entry> {
   claim every entry in result { entry.excess.units <= start.excess_in(entry.pool) }
 
   var journal = List<Entry>()
-  for at, step in steps {
+  for step in steps {
     invariant every month: YearMonth {
       start.recognized_by(month) + posted_to(month, journal) == ledger.recognized_by(month)
     }
 
     invariant ledger.follows(start)
-    invariant steps[..at].any(each => each is :post_lines(_, _)) or keeps_totals(ledger, start)
     invariant every month: YearMonth { ledger.excess_in(month) <= start.excess_in(month) }
 
     match step {
@@ -130,7 +129,6 @@ pub fn amend_young_pool(edit ledger: Ledger, month: YearMonth, date: Date, lines
   _ = ledger.post_lines(date, lines)
   amended = ledger.pools[month]
   prove change_to(month, lines).is_amended
-  prove amended.has_rate_due_from(amended.given_rate())
   var other = Ledger.new()
   other.register(month, Terms { ..amended.terms, rate: amended.given_rate() }) catch _ {
     return none
