@@ -14,8 +14,6 @@ import ./pool { are_days_entries, open_pool }
 import ./refusal
 import ./terms
 
-pub type Change = day.Change
-
 pub type Money = terms.Money
 pub type Amount = terms.Amount
 pub type Fraction = terms.Fraction
@@ -34,6 +32,9 @@ pub fn read_amount(text: Str) -> Amount? { Amount.of(try Money.read(text)) }
 
 // Reads a rate such as "0.925". It's none if it's out of range or needs more than six places.
 pub fn read_rate(text: Str) -> Rate? { Rate.of(try Fraction.read(text)) }
+
+// What a day's lines add to one pool. It's only used in claims.
+pub type Change = day.Change
 
 // Value that was redeemed from the cards issued in one month.
 pub data Redemption { pool: YearMonth, amount: Amount }
@@ -120,7 +121,7 @@ pub fn Ledger.register(edit self, month: YearMonth, terms: Terms) fails Refusal 
   @pools[month] = open_pool(month, terms)
 }
 
-// Posts all of one day's redemptions, and returns a recognition for each pool that they name, in
+// Posts a day that only has redemptions, and returns a recognition for each pool that they name, in
 // the order that they first name it. A pool that they'd leave with an excess is first revised to
 // the actual rate that it will have, and that reversal comes just before its recognition. Each day
 // has to be later than the last, so none is counted twice.
@@ -175,7 +176,12 @@ pub fn Ledger.post_day(edit self, date: Date, redemptions: [Redemption]) -> List
   claim if succeeds { is_in_order(result, redemptions) }
 
   @check_is_new_day(date)
-  @post_totals(date, totals_by_pool(redemptions))
+  entries = @post_totals(date, totals_by_pool(redemptions))
+
+  // No pool was amended, so any entry but a recognition is a reversal.
+  prove every entry in entries { entry.kind != :catch_up }
+  prove every month: YearMonth { count_of(:catch_up, month, entries) == 0 }
+  entries
 }
 
 // Posts all of one day's lines, of any kind, in place of `post_day`. Only each pool's totals count,
