@@ -1,7 +1,7 @@
 # Notes
 
 ## Open questions
-None.
+- Is it enough to check a raised rate only in part when a ledger is read (rule 8)? Now that a pool's totals change, the ones that raised its rate aren't in the saved ledger. So a hand edit of `raised_from` or the rate can get past, if the pool's other figures and dates agree with it. We assume so, since saved ledgers aren't edited by hand.
 
 ## Rules that must always hold
 1. We never recognize more than a pool's expected breakage.
@@ -11,7 +11,7 @@ None.
 5. Recognized revenue only falls by a reversal, and a reversal is only posted for a lowered estimate: less expected breakage, either in all or for each dollar that's expected to be redeemed.
 6. Every line of a day is counted once, in its own pool, and nothing else changes the value redeemed, sold or owed. A call that's refused changes nothing.
 7. A closing report accounts for every cent that was sold, and a closed pool never changes again.
-8. A saved ledger reads back as it was, even with an excess. One that no calls could have made, in this version or an earlier one, is refused.
+8. A saved ledger reads back as it was, even with an excess. One that no calls could have made, in this version or an earlier one, is refused, except as the open question says.
 9. No entry or closing is dated before a day that was already posted.
 10. After a day that amends a pool in its month of issue, it has the same rate and revenue as if it had been registered with those totals and the rate that staff gave, and had all its redemptions that day.
 

@@ -33,13 +33,48 @@ fn main() {
 }
 ```
 
+To feed in a month daily, register it with nothing sold, and give each day's lines to `post_lines`:
+
+```stet
+import time { Date, YearMonth }
+
+import finance/breakage { Ledger, Line, Terms }
+
+fn main() {
+  january = YearMonth { year: 2027, month: 1 }
+
+  var ledger = Ledger.new()
+  ledger.register(january, Terms { sold: 0, rate: 0.8 })
+
+  monday = [
+    Line { pool: january, kind: :sale, amount: 600 },
+    Line { pool: january, kind: :more_owed, amount: 30 },
+    Line { pool: january, kind: :redemption, amount: 100 },
+  ]
+  for entry in ledger.post_lines(Date { year: 2027, month: 1, day: 4 }, monday) {
+    Console.print("{entry.kind} {entry.amount}")  // catch_up 0.00, then recognition 18.75
+  }
+
+  tuesday = [
+    Line { pool: january, kind: :sale, amount: 450 },
+    Line { pool: january, kind: :refund, amount: 50 },
+    Line { pool: january, kind: :more_owed, amount: 20 },
+    Line { pool: january, kind: :redemption, amount: 300 },
+  ]
+  for entry in ledger.post_lines(Date { year: 2027, month: 1, day: 5 }, tuesday) {
+    Console.print("{entry.kind} {entry.amount}")  // catch_up 0.00, then recognition 56.25
+  }
+}
+```
+
 | Call | What it does |
 |-|-|
 | `register(month, terms)` | Adds the pool of cards that were issued in a month. |
-| `post_day(date, redemptions)` | Posts one whole day, and returns a recognition for each pool that it names, after a reversal if the pool's estimate was overtaken. Each day has to be later than the last. |
+| `post_day(date, redemptions)` | Posts one whole day that only has redemptions, and returns a recognition for each pool that it names, after a reversal if the pool's estimate was overtaken. Each day has to be later than the last. |
+| `post_lines(date, lines)` | Posts one whole day, whose lines are each a `:redemption`, `:sale`, `:refund`, `:more_owed` or `:less_owed`. A reload is a sale in its card's pool. A day is posted once, by this call or by `post_day`, so put its redemptions in the same list. |
 | `revise(month, date, rate)` | Changes the expected rate, and returns a catch-up, or a reversal if the expected breakage fell. A catch-up is refused if it would take the state's share or value that's been spent, which only a rate below `actual_rate()` can do. |
 | `close(month, date)` | Closes a pool for good, and reports the value that was neither redeemed, recognized nor owed to the state. It posts no revenue. |
-| `pools[month]` | A pool's `terms`, `redeemed`, `recognized`, `excess()` and `actual_rate()`. This panics for a month that isn't registered, where `pools.get(month)` returns none. |
+| `pools[month]` | A pool's `terms`, `redeemed`, `recognized`, `excess()`, `actual_rate()` and `given_rate()`, which is the rate that staff last gave by registering or revising. This panics for a month that isn't registered, where `pools.get(month)` returns none. |
 
 A revision or a closing can be dated on the last posted day, but not before it, since those days may have been reported.
 
@@ -47,9 +82,11 @@ A call that's refused fails with a `Refusal` that says why. An `Amount` is from 
 
 **Check that no date is in the future before you pass it.** The package doesn't know today's date, and no call can undo one that's mistyped. A day that's posted as 2072 blocks every day, revision and closing before then, for every pool. A revision with that date blocks its pool, and every day that names it, and a closing keeps its date for good. The only way back is an earlier saved ledger.
 
-**If customers redeem more than was expected,** the package lowers the estimate by itself. Revenue that doesn't fit in what's neither redeemed nor owed to the state is an *excess*. If a day would leave a pool with one, the pool is first revised, on that date, to the actual rate that it will have after the day, rounded up. It gets two entries in a row: that reversal, even if it's zero, and then the recognition. So book every entry, and don't expect one for each pool. The new rate stays until the next revision. demo/main.stet shows it (`stet run demo/main.stet`).
+**If customers redeem more than was expected,** the package lowers the estimate by itself. Revenue that doesn't fit in what's neither redeemed nor owed to the state is an *excess*. If a day would leave a pool with one, the pool is first revised, on that date, to the actual rate that it will have after the day, rounded up. It gets two entries in a row: that reversal, even if it's zero, and then the recognition. So book every entry, and don't expect one for each pool. The new rate stays until the next revision, or until the pool is amended in its month of issue. demo/main.stet shows it (`stet run demo/main.stet`).
 
-A ledger that an earlier version saved with an excess still reads as it was. That pool shows its `excess()`, and won't close, until a day names it, even for zero, or a revision reverses it, as one to its `actual_rate()` does.
+**A pool is *amended* on a day that has any line for it but a redemption,** even for zero. Only its totals at the end of the day count. In its month of issue it starts again from `given_rate()`, and after that from its current rate. If that would leave an excess, it takes its actual rate. It gets exactly two entries, even if they're zero. The first brings its earlier redemptions to their target at the new totals and rate, and is a reversal if it's negative, and otherwise a catch-up. The second is the recognition. So revenue can fall while the rate doesn't rise. The day is refused if a pool would refund more than is left, owe less than zero, hold more than the largest amount, or have more redeemed or owed than was sold.
+
+A pool that an earlier version saved has its current rate as its `given_rate()`. An earlier version can read today's ledgers too, but forgets that rate. A ledger that one saved with an excess still reads as it was. That pool shows its `excess()`, and won't close, until a day names it, even for zero, or a revision reverses it, as one to its `actual_rate()` does.
 
 ## What's proved
 For pools of any size, and any sequence of calls on a ledger that's new or was read back:
@@ -57,19 +94,20 @@ For pools of any size, and any sequence of calls on a ledger that's new or was r
 - Recognized revenue never exceeds the expected breakage, and once redemptions reach the expected total, it's all of it, rounded down to the cent.
 - No call gives a pool an excess or adds to one. Unless a pool was saved with one, its revenue fits in what's neither redeemed nor owed to the state, after every entry. If it was, a revision's entry reports exactly what's left of it as `excess`, and a day that names the pool leaves none.
 - No call adds revenue out of the state's share or out of value that's been spent.
-- A day changes a pool's rate exactly when it names the pool and keeping the rate would leave an excess. The new rate is its actual rate after that day, rounded up.
-- Only a reversal is negative, and a revision is a reversal exactly when the expected breakage fell. No call takes revenue back unless the pool's rate rose.
-- A day's redemptions are each counted once, in their own pool, and a day that's been posted can never be posted again.
-- A day gives one recognition for each pool that it names, in the order first named, and changes no other pool. If it changes a pool's rate, one reversal comes just before that, and brings the earlier redemptions to their target at the new rate. Each entry has the call's date, and its pool's cumulative amount.
+- A day that doesn't amend a pool changes its rate exactly when it names the pool and keeping the rate would leave an excess. The new rate is its actual rate after that day, rounded up. An amended pool follows the same rule from the rate that it starts with. Only registering and revising set the rate that staff gave.
+- After a day that amends a pool in its month of issue, it has the same rate and revenue as if it had been registered with those totals and the rate that staff gave, and had all its redemptions that day.
+- Only a reversal is negative, and a revision is a reversal exactly when the expected breakage fell. No call takes revenue back unless the pool expects less breakage, either in all or for each dollar that's expected to be redeemed. Unless the pool is amended, that takes a higher rate.
+- A day's lines are each counted once, in their own pool, and nothing else changes the value sold or owed. A day that's been posted can never be posted again.
+- A day gives one recognition for each pool that it names, in the order first named, and changes no other pool. If it amends a pool or changes its rate, one other entry comes just before that, and brings the earlier redemptions to their target at the new totals and rate. That's a reversal, unless the pool is amended and the entry isn't negative. Each entry has the call's date, and its pool's cumulative amount.
 - No entry or closing is dated before a day that was already posted. A call that's refused as backdated names the earliest date that the pool would take.
 - A pool is open from the first day of its month until it's closed, and its `as_of` is that day or the date of its latest entry or closing. A closed pool never changes again.
 - Valid calls are accepted. A call that's refused changes nothing, and its reason is true, including the pool, date or amount that it names.
-- A closing report adds up to the value sold. It only gives the state less than was registered if there's no revenue and no remainder. Any open pool can be closed on any date that it takes, after revising it to its actual rate if it has redemptions.
+- A closing report adds up to the value sold. It only gives the state less than it's owed if there's no revenue and no remainder. Any open pool can be closed on any date that it takes, after revising it to its actual rate if it has redemptions.
 - A ledger that's saved as JSON reads back equal.
 - The package never overflows or panics.
 
 The proofs assume that Stet's own libraries keep their claims, and that memory doesn't run out. They end at what a call returns, so booking each entry once, and saving the ledger along with those entries, is up to the caller.
 
-**Checked at run time:** a ledger that's read from JSON is refused if a pool's figures disagree with each other, if a pool is dated before its month, or if it has redemptions and no day was posted in or after its month. There's no checksum, so don't edit a saved ledger by hand. Reading can't catch an older copy, or an edit that gives another possible ledger, such as moving `last_posted` back to an earlier day that's still in or after those months. Either would let a day be posted again, or an entry be dated before it. A missing `owed_to_state` is read as zero, so a pool with no redemptions yet can lose the state's share that way. `json.decode_strict` catches that field if it's misspelled, but not if it's deleted.
+**Checked at run time:** a ledger that's read from JSON is refused if a pool's figures disagree with each other, if a pool is dated before its month, or if it has redemptions and no day was posted in or after its month. A pool whose rate is above the one that staff gave has to have redemptions, no excess, and dates that allow it, but its earlier totals aren't saved, so reading can't tell whether that was ever its actual rate. There's no checksum, so don't edit a saved ledger by hand. Reading can't catch an older copy, or an edit that gives another possible ledger, such as moving `last_posted` back to an earlier day that's still in or after those months. Either would let a day be posted again, or an entry be dated before it. A missing `owed_to_state` is read as zero, so a pool with no redemptions yet can lose the state's share that way. A missing `raised_from` makes the current rate the one that staff gave. `json.decode_strict` catches those fields if they're misspelled, but not if they're deleted.
 
-**Only tested:** the wording of each refusal, reading amounts and rates from text, and the JSON's layout. That every ledger that's read could have been made by calls, or has an excess that an earlier version could have saved, is tested on all the cases of a small world of two pools. That a day's two entries equal those of revising by hand and then posting is tested on generated pools. The tests also compare the ledger with a model in big integers.
+**Only tested:** the wording of each refusal, reading amounts and rates from text, the JSON's layout, and reading what earlier versions saved. That every ledger that's read could have been made by calls, or has an excess that an earlier version could have saved, is tested on all the cases of a small world of two pools. That an overtaken pool's two entries equal those of revising by hand and then posting is tested on generated pools. The tests also compare the ledger with a model in big integers.
