@@ -46,6 +46,12 @@ test "a saved rate can only have been raised from a lower one" {
   expect complaint_about(lowered) == `"pools.*": breaks a rule on "terms" and "raised_from"`
 }
 
+test "a saved pool whose rate was raised can't have an excess" {
+  overtaken = saved_raised.replace(`"redeemed":820.00`, `"redeemed":900.00`)
+  expect complaint_about(overtaken) == `breaks a rule on "pools" and "last_posted"`
+  expect complaint_about(overtaken.replace(`,"raised_from":0.800000`, "")) == "none"
+}
+
 test "a saved ledger that breaks a rule is refused" {
   (good, bad) = each(
     (`"recognized":75.00`, `"recognized":75.01`),
