@@ -1,7 +1,9 @@
 # Notes
 
 ## Open questions
-- Is it enough to check a raised rate only in part when a ledger is read (rule 8)? Now that a pool's totals change, the ones that raised its rate aren't in the saved ledger. So a hand edit of `raised_from` or the rate can get past, if the pool's other figures and dates agree with it. We assume so, since saved ledgers aren't edited by hand.
+- May expiring a pool recognize more than its expected breakage? It's meant to book all that lapsed, but in two cases that would break rules 1 and 3, and SPEC.md. We keep the rules: the pool still expires, its revenue goes to its target, and the report gives the rest as its remainder, to book by hand. To book it all, those rules would need an exception for expired pools.
+  - **The actual rate needs more than six places, as most real ones will,** so it's rounded up. Of 100,000.00 with 2,000.00 owed and 85,000.01 redeemed, 12,999.99 lapses. But at 0.850001 the expected breakage is 12,999.90 and the target is 12,999.88, which leaves 0.11.
+  - **Nothing was redeemed,** so the target is zero. Of 1,000.00 at 0.8 with 50.00 owed, 950.00 lapses, the expected breakage is 150.00, and all 950.00 is left.
 
 ## Rules that must always hold
 1. We never recognize more than a pool's expected breakage.
@@ -11,17 +13,22 @@
 5. Recognized revenue only falls by a reversal, and a reversal is only posted for a lowered estimate: less expected breakage, either in all or for each dollar that's expected to be redeemed.
 6. Every line of a day is counted once, in its own pool, and nothing else changes the value redeemed, sold or owed. A call that's refused changes nothing.
 7. A closing report accounts for every cent that was sold, and a closed pool never changes again.
-8. A saved ledger reads back as it was, even with an excess. One that no calls could have made, in this version or an earlier one, is refused, except as the open question says.
+8. A saved ledger reads back as it was, even with an excess. One that no calls could have made, in this version or an earlier one, is refused, except that a raised rate is only checked in part.
 9. No entry or closing is dated before a day that was already posted.
 10. After a day that amends a pool in its month of issue, it has the same rate and revenue as if it had been registered with those totals and the rate that staff gave, and had all its redemptions that day.
+11. A pool expires whole or not at all, and no other pool changes.
+12. An expiry's one entry is exactly the change in the pool's revenue, and its report shows the revenue after it.
 
 ## Other rules
 - The state's share comes wholly out of the value that's expected to go unredeemed, so expected breakage is `sold × (1 − rate) − owed to the state`, or zero if that's negative.
-- A closed pool's remainder is the value that was neither redeemed, recognized nor owed to the state. The report also gives the expected breakage that was never recognized. Closing posts no revenue.
+- A closed pool's remainder is the value that was neither redeemed, recognized nor owed to the state. The report also gives the expected breakage that was never recognized. Plain closing posts no revenue.
+- An expiry is a revision to the pool's actual rate, rounded up, or to its own rate if nothing was redeemed, and then a closing on the same date. So its entry can be a small reversal just because of that rounding.
+- An expired pool is saved like any closed one, so the ledger doesn't show which way it was closed.
 - A catch-up at too low a rate, which would take the state's share or value that's been spent, is refused. The pool's actual rate isn't used in its place.
 - Calls don't take today's date. The caller checks that no date is in the future.
 - Any line for a closed pool refuses the whole day, even if it's for zero.
 - Saved ledgers aren't edited by hand, so they have no checksum.
+- The owner has decided that it's enough to check a raised rate only in part when a ledger is read. The totals that raised it aren't saved, so a hand edit of `raised_from` or the rate can get past, if the pool's other figures and dates agree with it.
 - A rate of zero isn't allowed, since all of a pool's breakage would be due before anything had been redeemed.
 - A pool can't owe the state more than was sold, or have more redeemed than was sold. So a refund that would leave less sold than is owed is refused, unless the same day lowers what's owed.
 - Customers may redeem into the state's share. If less is left at closing than is owed, the report gives the state all that's left.
@@ -32,7 +39,7 @@
 - A day amends a pool if it has a sale, a refund or a change in what's owed for it, even for zero, or lines that cancel out. Only the pool's totals at the end of the day count.
 - An amended pool starts from the rate that staff gave if the day is in its month of issue, and otherwise from its current rate. If that would leave an excess, it takes its actual rate, rounded up.
 - An amended pool's first entry is a reversal only if it's negative. So one of zero is a catch-up, even if the estimate fell, where a revision's would be a reversal.
-- Only registering, or a revision that's accepted, sets the rate that staff gave. A pool that an earlier version saved has its current rate as that one.
+- Only registering, or a revision or an expiry that's accepted, sets the rate that staff gave. A pool that an earlier version saved has its current rate as that one.
 - An entry is returned even if its amount is zero. A pool that a day doesn't name gets none.
 - A revision that leaves the expected breakage the same is a catch-up of zero.
 - An amount or a rate in text may have a plus sign or an exponent, as in `1e3`, but no spaces or separators.
