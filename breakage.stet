@@ -25,6 +25,7 @@ pub type Pool = pool.Pool
 pub type Entry = pool.Entry
 pub type EntryKind = pool.EntryKind
 pub type Closing = pool.Closing
+pub type Expiry = pool.Expiry
 pub type Refusal = refusal.Refusal
 
 // Reads an amount such as "12.50". It's none if it's negative or isn't a whole number of cents.
@@ -495,6 +496,15 @@ pub fn Ledger.close(edit self, month: YearMonth, date: Date) -> Closing fails Re
   found.close(date)
 }
 
+// Closes a pool whose cards have expired, after one entry that brings it to its actual rate, if it
+// has one. That books what lapsed, but never more than the pool's target. So if the rate had to be
+// rounded, or nothing was redeemed, the report can still have a remainder.
+pub fn Ledger.expire(edit self, month: YearMonth, date: Date) -> Expiry fails Refusal {
+  @check_not_posted_past(month, date)
+  edit found = @pools.get(month) else fail :unknown_pool(month)
+  found.expire(date)
+}
+
 // Days that are posted may have been reported, so nothing can be dated before the last one. A pool
 // that's unregistered or closed is left to be refused as such.
 fn Ledger.check_not_posted_past(self, month: YearMonth, date: Date) fails Refusal {
@@ -613,7 +623,7 @@ pub spec fn Ledger.is_posted_past(self, date: Date) -> Bool {
   @last_posted is some(last) and last > date
 }
 
-// Whether a month's pool can take a revision or a closing on a date.
+// Whether a month's pool can take a revision, a closing or an expiry on a date.
 pub spec fn Ledger.accepts(self, month: YearMonth, date: Date) -> Bool {
   @pools.get(month) is some(found) and found.accepts(date) and not @is_posted_past(date)
 }

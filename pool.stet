@@ -53,8 +53,11 @@ pub data Closing {
   unrecognized_breakage: Amount,  // The part of the remainder that was expected breakage.
 }
 
-// The rate that staff last gave, by registering or revising. The pool's own is higher if customers
-// have overtaken it.
+// The last entry of a pool whose cards have expired, and its report after that entry.
+pub data Expiry { entry: Entry, closing: Closing }
+
+// The rate that staff last gave, by registering, revising or expiring. The pool's own is higher if
+// customers have overtaken it.
 pub fn Pool.given_rate(self) -> Rate { @raised_from else @terms.rate }
 
 // The recognized revenue that the unredeemed value no longer covers, once the state's share is set
@@ -247,6 +250,13 @@ internal fn Pool.close(edit self, date: Date) -> Closing fails Refusal {
     remainder: @available() - @recognized,
     unrecognized_breakage: @terms.expected_breakage() - @recognized,
   }
+}
+
+internal fn Pool.expire(edit self, date: Date) -> Expiry fails Refusal {
+  // Only the date or a closed pool can refuse this revision. It leaves no excess, so the closing
+  // can't be refused after it.
+  entry = @revise(date, @actual_rate() else @terms.rate)
+  Expiry { entry, closing: @close(date) }
 }
 
 fn Pool.check_accepts(self, date: Date) fails Refusal {

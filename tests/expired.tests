@@ -1,0 +1,181 @@
+// A pool whose cards expire gets one last entry, for what lapsed, and is then closed.
+
+import json
+import time { Date, YearMonth }
+
+import breakage { Amount, Closing, Entry, EntryKind, Ledger, Line, Money, Rate, Redemption, Terms }
+
+const january = YearMonth { year: 2027, month: 1 }
+const february = YearMonth { year: 2027, month: 2 }
+const march_1 = Date { year: 2027, month: 3, day: 1 }
+const usual = Terms { sold: 1000, rate: 0.8, owed_to_state: 50 }
+
+fn jan(day: Int) -> Date { Date.of(2027, 1, day) else panic("that's a date") }
+
+fn feb(day: Int) -> Date { Date.of(2027, 2, day) else panic("that's a date") }
+
+// One of January's entries, with no excess.
+fn entry(date: Date, kind: EntryKind, amount: Money, cumulative: Amount) -> Entry {
+  Entry { pool: january, date, kind, amount, cumulative }
+}
+
+fn figures_of(closing: Closing) -> List<Amount> {
+  [closing.sold, closing.redeemed, closing.recognized, closing.owed_to_state, closing.remainder]
+}
+
+// January's rate, and the one that staff gave.
+fn Ledger.rates(self) -> (Rate, Rate) { (@pools[january].terms.rate, @pools[january].given_rate()) }
+
+fn Ledger.redeem(edit self, date: Date, amount: Amount) {
+  _ = @post_day(date, [Redemption { pool: january, amount }])
+}
+
+fn registered(terms: Terms) -> Ledger {
+  var ledger = Ledger.new()
+  ledger.register(january, terms)
+  ledger
+}
+
+fn redeemed(terms: Terms, amount: Amount) -> Ledger {
+  var ledger = registered(terms)
+  ledger.redeem(feb(1), amount)
+  ledger
+}
+
+// The words of a call's refusal, which has to leave the ledger as it was.
+fn refusal_of<E: Shown>(ledger: Ledger, call: fn(edit Ledger) fails E) -> Text {
+  var after = copy ledger
+  call(edit after) catch refusal {
+    expect after == ledger
+    return "{refusal}"
+  }
+
+  "accepted"
+}
+
+test "expiring books what lapsed, where closing only reports it" {
+  var ledger = redeemed(Terms { sold: 100_000, rate: 0.9, owed_to_state: 2_000 }, 85_000)
+  var closed = copy ledger
+  expect figures_of(closed.close(january, march_1)) == [100_000, 85_000, 7_555.55, 2_000, 5_444.45]
+
+  expiry = ledger.expire(january, march_1)
+  expect expiry.entry == entry(march_1, :catch_up, 5_444.45, 13_000)
+  expect figures_of(expiry.closing) == [100_000, 85_000, 13_000, 2_000, 0]
+  expect expiry.closing.pool == january and expiry.closing.date == march_1
+  expect ledger.rates() == (0.85, 0.85)
+}
+
+test "an overtaken pool's rate becomes the one that staff gave" {
+  var ledger = redeemed(usual, 400)
+  ledger.redeem(feb(2), 420)
+  expect ledger.pools[january].recognized == 130 and ledger.rates() == (0.82, 0.8)
+
+  expiry = ledger.expire(january, feb(2))
+  expect expiry.entry == entry(feb(2), :catch_up, 0, 130)
+  expect figures_of(expiry.closing) == [1000, 820, 130, 50, 0]
+  expect ledger.rates() == (0.82, 0.82)
+}
+
+test "nothing lapses if customers spent some of the state's share" {
+  var ledger = redeemed(usual, 400)
+  ledger.redeem(feb(2), 580)
+  expiry = ledger.expire(january, feb(3))
+  expect expiry.entry == entry(feb(3), :catch_up, 0, 0)
+  expect figures_of(expiry.closing) == [1000, 980, 0, 20, 0]
+}
+
+test "an amended pool expires at its new totals, and other pools carry on" {
+  var first = redeemed(usual, 400)
+  first.register(february, Terms { sold: 500, rate: 0.9 })
+  _ = first.post_lines(feb(2), [
+    Line { pool: january, kind: :sale, amount: 300 },
+    Line { pool: january, kind: :refund, amount: 50 },
+    Line { pool: january, kind: :more_owed, amount: 25 },
+    Line { pool: january, kind: :redemption, amount: 350 },
+    Line { pool: february, kind: :redemption, amount: 90 },
+  ])
+
+  expiry = first.expire(january, feb(28))
+  expect expiry.entry == entry(feb(28), :catch_up, 293.75, 425) and first.rates() == (0.6, 0.6)
+  expect figures_of(expiry.closing) == [1250, 750, 425, 75, 0]
+
+  var ledger = json.decode<Ledger>(json.encode(first))
+  expect refusal_of(ledger, (edit it) => it.redeem(feb(3), 1)) == "pool 2027-01 is closed"
+  expect ledger.post_day(feb(3), [Redemption { pool: february, amount: 90 }])
+    == [Entry { pool: february, date: feb(3), kind: :recognition, amount: 10, cumulative: 20 }]
+}
+
+test "expiring is refused in the same words as closing, and changes nothing" {
+  var ledger = redeemed(usual, 400)
+  expect refusal_of(ledger, (edit it) => _ = it.expire(january, jan(31)))
+    == "pool 2027-01 can't take anything dated before 2027-02-01"
+  expect refusal_of(ledger, (edit it) => _ = it.expire(february, feb(2)))
+    == "pool 2027-02 isn't registered"
+
+  _ = ledger.close(january, feb(2))
+  expect refusal_of(ledger, (edit it) => _ = it.expire(january, feb(3))) == "pool 2027-01 is closed"
+  expect ledger.rates() == (0.8, 0.8) and ledger.pools[january].recognized == 75
+}
+
+test "a pool can't expire before the last posted day, or twice" {
+  var ledger = redeemed(usual, 400)
+  _ = ledger.post_day(feb(9), [])
+  expect ledger.expire(january, feb(8)) fails :backdated(january, feb(9))
+  _ = ledger.expire(january, feb(9))
+  expect ledger.expire(january, feb(each(8, 9, 10))) fails :closed(january)
+}
+
+test "an empty pool keeps its rate, and still gets an entry" {
+  var ledger = registered(Terms { sold: 0, rate: 0.8 })
+  expiry = ledger.expire(january, jan(1))
+  expect expiry.entry == entry(jan(1), :catch_up, 0, 0)
+  expect figures_of(expiry.closing) == [0, 0, 0, 0, 0] and expiry.closing.unrecognized_breakage == 0
+  expect ledger.rates() == (0.8, 0.8)
+}
+
+test "a very large pool expires exactly" {
+  sold: Amount = 92_233_720_368_547_758
+  half: Amount = 46_116_860_184_273_879
+  var ledger = redeemed(Terms { sold, rate: 0.8 }, half)
+  expiry = ledger.expire(january, feb(1))
+  expect expiry.entry == entry(feb(1), :catch_up, 34_587_645_138_205_409.25, half)
+  expect figures_of(expiry.closing) == [sold, half, half, 0, 0] and ledger.rates() == (0.5, 0.5)
+}
+
+test "expiring reverses an excess that was saved" {
+  var ledger = json.decode<Ledger>(
+    `{"pools":{"2027-01":{"month":"2027-01","terms":{"sold":1000.00,"rate":0.800000,"owed_to_state":50.00},"redeemed":820.00,"recognized":150.00,"as_of":"2027-02-02","is_closed":false}},"last_posted":"2027-02-02"}`
+  )
+  expect ledger.pools[january].excess() == 20
+
+  expiry = ledger.expire(january, feb(3))
+  expect expiry.entry == entry(feb(3), :reversal, -20, 130) and ledger.pools[january].excess() == 0
+  expect figures_of(expiry.closing) == [1000, 820, 130, 50, 0]
+}
+
+// In the rest, booking all that lapsed would pass the expected breakage. See the question in
+// NOTES.md.
+
+test "a rate that's rounded up leaves a remainder" {
+  var ledger = redeemed(Terms { sold: 100_000, rate: 0.9, owed_to_state: 2_000 }, 85_000.01)
+  expiry = ledger.expire(january, march_1)
+  expect expiry.entry == entry(march_1, :catch_up, 5_444.33, 12_999.88)
+  expect figures_of(expiry.closing) == [100_000, 85_000.01, 12_999.88, 2_000, 0.11]
+  expect ledger.rates() == (0.850001, 0.850001)
+  expect ledger.pools[january].terms.expected_breakage() == 12_999.90
+}
+
+test "rounding the rate up can make the entry a reversal" {
+  var ledger = redeemed(Terms { sold: 3, rate: 0.333333 }, 1)
+  expiry = ledger.expire(january, feb(1))
+  expect expiry.entry == entry(feb(1), :reversal, -0.01, 1.99)
+  expect figures_of(expiry.closing) == [3, 1, 1.99, 0, 0.01]
+}
+
+test "a pool with no redemptions recognizes nothing, and reports all that lapsed" {
+  var ledger = registered(usual)
+  expiry = ledger.expire(january, feb(1))
+  expect expiry.entry == entry(feb(1), :catch_up, 0, 0)
+  expect figures_of(expiry.closing) == [1000, 0, 0, 50, 950]
+  expect ledger.rates() == (0.8, 0.8) and ledger.pools[january].is_closed
+}
