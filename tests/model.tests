@@ -22,6 +22,7 @@ type Step =
   | post_lines(List<(PoolIndex, LineKind, Thousandths)>)
   | revise(PoolIndex, Rate, DaysBack)
   | close(PoolIndex, DaysBack)
+  | expire(PoolIndex, DaysBack)
 
 // Amounts are in cents, and rates are in millionths. `posted` adds up the package's entries, and
 // `earliest` is the date of the latest entry or of the last posted day, whichever is later.
@@ -241,6 +242,35 @@ fn close(edit ledger: Ledger, edit model: Model, month: YearMonth, date: Date) {
   }
 }
 
+fn expire(edit ledger: Ledger, edit model: Model, month: YearMonth, date: Date) {
+  if model.is_closed {
+    expect ledger.expire(month, date) fails :closed(_)
+    return
+  }
+
+  if date < model.earliest {
+    expect ledger.expire(month, date) fails :backdated(month, model.earliest)
+    return
+  }
+
+  before = model.breakage()
+  if model.redeemed > 0 { model.rate = model.actual_rate() }
+  model.given_rate = model.rate
+  model.is_closed = true
+
+  expiry = ledger.expire(month, date)
+  model.book(expiry.entry)
+  expect expiry.entry.kind
+    == if model.breakage().compare(before) < 0 { :reversal } else { :catch_up }
+  expect expiry.closing.recognized.units == model.posted
+  expect expiry.closing.remainder.units == model.unspoken_for() - model.posted
+
+  // All that lapsed is booked, unless the rate had to be rounded or nothing was redeemed.
+  if i128(model.redeemed) * 1_000_000 == i128(model.sold) * model.rate {
+    expect model.posted == model.unspoken_for()
+  }
+}
+
 fn ledger_of(openings: [Opening], edit models: List<Model>) -> Ledger {
   var saved = List<Text>()
   for i, opening in openings {
@@ -291,12 +321,14 @@ test "the ledger agrees with the model" (openings: [Opening; 2], steps: List<Ste
       :revise(i, rate, back) =>
         revise(edit ledger, edit models[i], month_of(i), day(at + 1 - back), rate)
       :close(i, back) => close(edit ledger, edit models[i], month_of(i), day(at + 1 - back))
+      :expire(i, back) => expire(edit ledger, edit models[i], month_of(i), day(at + 1 - back))
     }
 
     for i, model in models {
       pool = ledger.pools[month_of(i)]
       expect pool.redeemed.units == model.redeemed and pool.recognized.units == model.posted
       expect pool.terms == model.terms() and pool.given_rate().units == model.given_rate
+      expect pool.is_closed == model.is_closed
     }
 
     expect json.decode<Ledger>(json.encode(ledger)) == ledger
@@ -332,6 +364,8 @@ test "a pool that's fed in daily agrees with the model" (
     expect ledger.last_posted == day(25 + at) and ledger.pools[pool].terms == models[1].terms()
     expect json.decode<Ledger>(json.encode(ledger)) == ledger
   }
+
+  expire(edit ledger, edit models[1], pool, day(25 + days.size))
 }
 
 test "the largest pool doesn't drift in ten years of days" {

@@ -23,7 +23,7 @@ const dates: List<Date> = [
   Date { year: 2027, month: 2, day: 2 },
 ]
 
-type Call = post_lines(List<Line>) | revise(YearMonth, Rate) | close(YearMonth)
+type Call = post_lines(List<Line>) | revise(YearMonth, Rate) | close(YearMonth) | expire(YearMonth)
 
 // The lines that a day can have for one pool. A refund of half lets the other half overtake its
 // estimate, and a sale brings it back to its full value.
@@ -39,7 +39,7 @@ fn lines_for(pool: YearMonth) -> List<List<Line>> {
 }
 
 fn all_calls() -> List<Call> {
-  var calls: List<Call> = [:close(january), :close(february)]
+  var calls: List<Call> = [:close(january), :close(february), :expire(january), :expire(february)]
   for rate in rates {
     calls.extend([:revise(january, rate), :revise(february, rate)])
   }
@@ -56,6 +56,7 @@ fn make_call(edit ledger: Ledger, call: Call, date: Date) {
     :post_lines(lines) => _ = ledger.post_lines(date, lines)
     :revise(month, rate) => _ = ledger.revise(month, date, rate)
     :close(month) => _ = ledger.close(month, date)
+    :expire(month) => _ = ledger.expire(month, date)
   }
 }
 
