@@ -500,6 +500,20 @@ pub fn Ledger.close(edit self, month: YearMonth, date: Date) -> Closing fails Re
 // has one. That books what lapsed, but never more than the pool's target. So if the rate had to be
 // rounded, or nothing was redeemed, the report can still have a remainder.
 pub fn Ledger.expire(edit self, month: YearMonth, date: Date) -> Expiry fails Refusal {
+  claim succeeds == (old self).accepts(month, date)
+  claim if fails reason { (old self).refuses(month, date, reason) }
+  claim if fails { identical(self, old self) }
+  claim if succeeds {
+    result.entry.records_expiry((old @pools)[month], @pools[month]) and result.entry.date == date
+  }
+
+  claim if succeeds { result.closing.reports(@pools[month], @pools[month]) }
+  claim if succeeds {
+    result.closing.leaves_only_rounding_at(@pools[month].terms.rate)
+  }
+
+  claim @changes_only(month, old self)
+
   @check_not_posted_past(month, date)
   edit found = @pools.get(month) else fail :unknown_pool(month)
   found.expire(date)

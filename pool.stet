@@ -253,9 +253,22 @@ internal fn Pool.close(edit self, date: Date) -> Closing fails Refusal {
 }
 
 internal fn Pool.expire(edit self, date: Date) -> Expiry fails Refusal {
+  claim succeeds == (old self).accepts(date)
+  claim if fails { self == old self }
+  claim if succeeds {
+    result.entry.records_expiry(old self, self) and result.entry.date == date
+  }
+
+  claim if succeeds { result.closing.reports(self, self) }
+  claim if succeeds { result.closing.leaves_only_rounding_at(@terms.rate) }
+
   // Only the date or a closed pool can refuse this revision. It leaves no excess, so the closing
   // can't be refused after it.
   entry = @revise(date, @actual_rate() else @terms.rate)
+  if @redeemed > 0 {
+    proof terms.target_nears_what_is_left(@terms, @redeemed)
+  }
+
   Expiry { entry, closing: @close(date) }
 }
 
@@ -486,6 +499,37 @@ pub spec fn Entry.records_revision(self, before: Pool, after: Pool, rate: Rate) 
     } else {
       @kind == :catch_up and @amount >= 0
     }
+}
+
+// Whether this entry posts exactly the change in the revenue of a pool that took its actual rate,
+// or kept its own if it had none, and was then closed.
+pub spec fn Entry.records_expiry(self, before: Pool, after: Pool) -> Bool {
+  after.is_closed
+    and after.terms == Terms { ..before.terms, rate: before.actual_rate() else before.terms.rate }
+    and after.given_rate() == after.terms.rate
+    and after.redeemed == before.redeemed
+    and @pool == before.month
+    and @date == after.as_of
+    and @amount == after.recognized - before.recognized
+    and @cumulative == after.recognized
+    and @excess == 0
+    and if after.terms.exact_breakage() < before.terms.exact_breakage() {
+      @kind == :reversal and @amount <= 0
+    } else {
+      @kind == :catch_up and @amount >= 0
+    }
+}
+
+// Whether this report has no remainder, if `rate` is exactly the share that was redeemed, and
+// otherwise has less than a cent plus sold ÷ (1,000,000 × rate). That doesn't limit a pool with no
+// redemptions.
+pub spec fn Closing.leaves_only_rounding_at(self, rate: Rate) -> Bool {
+  opaque
+  if @redeemed.units * 1_000_000 == @sold.units * rate.units {
+    @remainder == 0
+  } else {
+    @redeemed == 0 or (@remainder.units - 1) * rate.units < @sold.units
+  }
 }
 
 // Whether this report accounts for all of a pool's value, and closing it moved none.

@@ -15,6 +15,7 @@ pub type Step =
   | post_lines(Date, List<Line>)
   | revise(YearMonth, Date, Rate)
   | close(YearMonth, Date)
+  | expire(YearMonth, Date)
 
 // Takes any steps, skips those that are refused, and returns every entry that was posted. The
 // ledger may be new, or one that was read back.
@@ -68,6 +69,10 @@ pub fn journal_of(edit ledger: Ledger, steps: [Step]) -> List<Entry> {
       :revise(month, date, rate) =>
         journal.push(ledger.revise(month, date, rate) catch _ { continue })
       :close(month, date) => _ = ledger.close(month, date) catch _ { continue }
+      :expire(month, date) => {
+        expiry = ledger.expire(month, date) catch _ { continue }
+        journal.push(expiry.entry)
+      }
     }
   }
 

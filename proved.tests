@@ -26,6 +26,13 @@ test "the journal takes every kind of step, and carries on after a refusal" {
   expect ledger.pools[january].is_closed
 }
 
+test "the journal has an expiry's entry" {
+  var ledger = one_pool()
+  journal = journal_of(edit ledger, [:post_day(day(1), lines()), :expire(january, day(1))])
+  expect journal.map(entry => entry.amount) == [100, 500]
+  expect ledger.pools[january].is_closed
+}
+
 test "neither a revision nor a closing reopens a day" {
   var ledger = one_pool()
   between: List<Step> = [:revise(january, day(1), 0.5), :close(january, day(1))]

@@ -136,6 +136,26 @@ pub proof fn target_only_falls_for_a_lower_estimate(now: Terms, before: Terms, r
   claim if now.target(redeemed) < before.target(redeemed) { now.is_lower_estimate_than(before) }
 }
 
+// At the actual rate, the target is all that's neither redeemed nor owed, but for the rounding.
+pub proof fn target_nears_what_is_left(terms: Terms, redeemed: Amount) {
+  require 0 < redeemed <= terms.sold and terms.owed_to_state <= terms.sold
+  require terms.rate == rate_covering(redeemed, terms.sold)
+
+  spec sold = terms.sold.units
+  spec rate = terms.rate.units
+  spec ours = sold - terms.owed_to_state.units
+  spec target = terms.target(redeemed).units
+
+  claim (ours - redeemed.units - target - 1) * rate < sold
+  claim if redeemed.units * 1_000_000 == sold * rate { target == max(ours - redeemed.units, 0) }
+
+  if redeemed.units * 1_000_000 < sold * rate {
+    prove (ours * 1_000_000 - sold * rate) * redeemed.units < (target + 1) * sold * rate
+    prove ours * (rate - 1) * sold <= ours * redeemed.units * 1_000_000
+    prove ours * (rate - 1) < (target + 1 + redeemed.units) * rate
+  }
+}
+
 // The claims are written in terms of these definitions, whose arithmetic is unbounded.
 
 // The expected redeemed value, in millionths of a cent.
