@@ -151,8 +151,6 @@ pub proof fn target_nears_what_is_left(terms: Terms, redeemed: Amount) {
 
   if redeemed.units * 1_000_000 < sold * rate {
     prove (ours * 1_000_000 - sold * rate) * redeemed.units < (target + 1) * sold * rate
-    prove ours * (rate - 1) * sold <= ours * redeemed.units * 1_000_000
-    prove ours * (rate - 1) < (target + 1 + redeemed.units) * rate
   }
 }
 
