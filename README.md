@@ -73,20 +73,34 @@ fn main() {
 | `post_day(date, redemptions)` | Posts one whole day that only has redemptions, and returns a recognition for each pool that it names, after a reversal if the pool's estimate was overtaken. Each day has to be later than the last. |
 | `post_lines(date, lines)` | Posts one whole day, whose lines are each a `:redemption`, `:sale`, `:refund`, `:more_owed` or `:less_owed`. A reload is a sale in its card's pool. A day is posted once, by this call or by `post_day`, so put its redemptions in the same list. |
 | `revise(month, date, rate)` | Changes the expected rate, and returns a catch-up, or a reversal if the expected breakage fell. A catch-up is refused if it would take the state's share or value that's been spent, which only a rate below `actual_rate()` can do. |
-| `close(month, date)` | Closes a pool for good, and reports the value that was neither redeemed, recognized nor owed to the state. It posts no revenue. |
-| `pools[month]` | A pool's `terms`, `redeemed`, `recognized`, `excess()`, `actual_rate()` and `given_rate()`, which is the rate that staff last gave by registering or revising. This panics for a month that isn't registered, where `pools.get(month)` returns none. |
+| `close(month, date)` | For cards that never expire. Closes a pool for good, and reports the value that was neither redeemed, recognized nor owed to the state. It posts no revenue. |
+| `expire(month, date)` | For cards that have expired. Books what lapsed and closes the pool. It returns an `Expiry`, with that `entry` and the `closing` report. |
+| `pools[month]` | A pool's `terms`, `redeemed`, `recognized`, `excess()`, `actual_rate()` and `given_rate()`, which is the rate that staff last gave by registering, revising or expiring. This panics for a month that isn't registered, where `pools.get(month)` returns none. |
 
-A revision or a closing can be dated on the last posted day, but not before it, since those days may have been reported.
+A revision, a closing or an expiry can be dated on the last posted day, but not before it, since those days may have been reported.
 
 A call that's refused fails with a `Refusal` that says why. An `Amount` is from 0 to 92,233,720,368,547,758.07, and a `Rate` is above 0 and at most 1, with six decimal places. Read them from text with `read_amount` and `read_rate`, which return none for anything else. To keep a ledger between runs, use `json.encode(ledger)` and `json.decode<Ledger>(text)`.
 
-**Check that no date is in the future before you pass it.** The package doesn't know today's date, and no call can undo one that's mistyped. A day that's posted as 2072 blocks every day, revision and closing before then, for every pool. A revision with that date blocks its pool, and every day that names it, and a closing keeps its date for good. The only way back is an earlier saved ledger.
+**Check that no date is in the future before you pass it.** The package doesn't know today's date, and no call can undo one that's mistyped. A day that's posted as 2072 blocks every day, revision, closing and expiry before then, for every pool. A revision with that date blocks its pool, and every day that names it, and a closing or an expiry keeps its date for good. The only way back is an earlier saved ledger.
 
 **If customers redeem more than was expected,** the package lowers the estimate by itself. Revenue that doesn't fit in what's neither redeemed nor owed to the state is an *excess*. If a day would leave a pool with one, the pool is first revised, on that date, to the actual rate that it will have after the day, rounded up. It gets two entries in a row: that reversal, even if it's zero, and then the recognition. So book every entry, and don't expect one for each pool. The new rate stays until the next revision, or until the pool is amended in its month of issue. demo/main.stet shows it (`stet run demo/main.stet`).
 
 **A pool is *amended* on a day that has any line for it but a redemption,** even for zero. Only its totals at the end of the day count. In its month of issue it starts again from `given_rate()`, and after that from its current rate. If that would leave an excess, it takes its actual rate. It gets exactly two entries, even if they're zero. The first brings its earlier redemptions to their target at the new totals and rate, and is a reversal if it's negative, and otherwise a catch-up. The second is the recognition. So revenue can fall while the rate doesn't rise. The day is refused if a pool would refund more than is left, owe less than zero, hold more than the largest amount, or have more redeemed or owed than was sold.
 
-A pool that an earlier version saved has its current rate as its `given_rate()`. An earlier version can read today's ledgers too, but forgets that rate. A ledger that one saved with an excess still reads as it was. That pool shows its `excess()`, and won't close, until a day names it, even for zero, or a revision reverses it, as one to its `actual_rate()` does.
+**Expire a pool once its cards can't be redeemed any more, and close it if they never expire.** Both are final, so choose first: a closed pool can't be expired. What *lapses* is all that was neither redeemed nor owed to the state. An expiring pool takes its actual rate, or keeps its own if nothing was redeemed, and that becomes its `given_rate()`. It gets exactly one entry, even if it's zero, which is a reversal if the expected breakage fell, and otherwise a catch-up. For a pool of 100,000.00 at 0.9, with 2,000.00 owed and 85,000.00 redeemed:
+
+```stet
+expiry = ledger.expire(january, today)
+Console.print("{expiry.entry.kind} {expiry.entry.amount}")  // catch_up 5444.45
+Console.print("recognized {expiry.closing.recognized}")  // recognized 13000.00
+Console.print("remainder {expiry.closing.remainder}")  // remainder 0.00
+```
+
+**Check an expiry's `remainder`, since it may still need booking by hand.** Revenue never passes its target, even when a pool expires, and in two cases that can be less than what lapsed. NOTES.md asks the owner about them.
+- The actual rate is rounded up to six places, as most are. Had that pool redeemed 85,000.01, it would have 0.11 left. This grows with the pool, and is larger if very little of it was redeemed.
+- If nothing was redeemed, nothing is recognized, and all that lapsed is left.
+
+A pool that an earlier version saved has its current rate as its `given_rate()`. An earlier version can read today's ledgers too, but forgets that rate. A ledger that one saved with an excess still reads as it was. That pool shows its `excess()`, and won't close, until a day names it, even for zero, or a revision reverses it, as one to its `actual_rate()` does. It can be expired as it is, and that entry reverses the excess.
 
 ## What's proved
 For pools of any size, and any sequence of calls on a ledger that's new or was read back:
@@ -94,15 +108,17 @@ For pools of any size, and any sequence of calls on a ledger that's new or was r
 - Recognized revenue never exceeds the expected breakage, and once redemptions reach the expected total, it's all of it, rounded down to the cent.
 - No call gives a pool an excess or adds to one. Unless a pool was saved with one, its revenue fits in what's neither redeemed nor owed to the state, after every entry. If it was, a revision's entry reports exactly what's left of it as `excess`, and a day that names the pool leaves none.
 - No call adds revenue out of the state's share or out of value that's been spent.
-- A day that doesn't amend a pool changes its rate exactly when it names the pool and keeping the rate would leave an excess. The new rate is its actual rate after that day, rounded up. An amended pool follows the same rule from the rate that it starts with. Only registering and revising set the rate that staff gave.
+- A day that doesn't amend a pool changes its rate exactly when it names the pool and keeping the rate would leave an excess. The new rate is its actual rate after that day, rounded up. An amended pool follows the same rule from the rate that it starts with. Only registering, revising and expiring set the rate that staff gave.
 - After a day that amends a pool in its month of issue, it has the same rate and revenue as if it had been registered with those totals and the rate that staff gave, and had all its redemptions that day.
-- Only a reversal is negative, and a revision is a reversal exactly when the expected breakage fell. No call takes revenue back unless the pool expects less breakage, either in all or for each dollar that's expected to be redeemed. Unless the pool is amended, that takes a higher rate.
+- Only a reversal is negative, and a revision or an expiry is a reversal exactly when the expected breakage fell. No call takes revenue back unless the pool expects less breakage, either in all or for each dollar that's expected to be redeemed. Unless the pool is amended, that takes a higher rate.
 - A day's lines are each counted once, in their own pool, and nothing else changes the value sold or owed. A day that's been posted can never be posted again.
 - A day gives one recognition for each pool that it names, in the order first named, and changes no other pool. If it amends a pool or changes its rate, one other entry comes just before that, and brings the earlier redemptions to their target at the new totals and rate. That's a reversal, unless the pool is amended and the entry isn't negative. Each entry has the call's date, and its pool's cumulative amount.
 - No entry or closing is dated before a day that was already posted. A call that's refused as backdated names the earliest date that the pool would take.
 - A pool is open from the first day of its month until it's closed, and its `as_of` is that day or the date of its latest entry or closing. A closed pool never changes again.
 - Valid calls are accepted. A call that's refused changes nothing, and its reason is true, including the pool, date or amount that it names.
 - A closing report adds up to the value sold. It only gives the state less than it's owed if there's no revenue and no remainder. Any open pool can be closed on any date that it takes, after revising it to its actual rate if it has redemptions.
+- Any open pool can be expired on any date that it takes, even with an excess. It expires whole or not at all, and no other pool changes. It takes its actual rate, if it has one, and is closed. Its entry is exactly the change in its revenue, and its report shows the revenue after that.
+- An expiry leaves no remainder if the pool's new rate is exactly the share that was redeemed. If that rate was rounded, it leaves less than 0.01 + sold ÷ (1,000,000 × rate).
 - A ledger that's saved as JSON reads back equal.
 - The package never overflows or panics.
 
