@@ -103,27 +103,50 @@ Console.print("remainder {expiry.closing.remainder}")  // remainder 0.00
 A pool that an earlier version saved has its current rate as its `given_rate()`. An earlier version can read today's ledgers too, but forgets that rate. A ledger that one saved with an excess still reads as it was. That pool shows its `excess()`, and won't close, until a day names it, even for zero, or a revision reverses it, as one to its `actual_rate()` does. It can be expired as it is, and that entry reverses the excess.
 
 ## What's proved
-For pools of any size, and any sequence of calls on a ledger that's new or was read back:
+These hold for pools of any size, and any sequence of calls on a ledger that's new or was read back.
+
+**Revenue**
 - A pool's entries add up to its exact target, rounded down to the cent.
-- Recognized revenue never exceeds the expected breakage, and once redemptions reach the expected total, it's all of it, rounded down to the cent.
-- No call gives a pool an excess or adds to one. Unless a pool was saved with one, its revenue fits in what's neither redeemed nor owed to the state, after every entry. If it was, a revision's entry reports exactly what's left of it as `excess`, and a day that names the pool leaves none.
-- No call adds revenue out of the state's share or out of value that's been spent.
-- A day that doesn't amend a pool changes its rate exactly when it names the pool and keeping the rate would leave an excess. The new rate is its actual rate after that day, rounded up. An amended pool follows the same rule from the rate that it starts with. Only registering, revising and expiring set the rate that staff gave.
-- After a day that amends a pool in its month of issue, it has the same rate and revenue as if it had been registered with those totals and the rate that staff gave, and had all its redemptions that day.
-- Only a reversal is negative, and a revision or an expiry is a reversal exactly when the expected breakage fell. No call takes revenue back unless the pool expects less breakage, either in all or for each dollar that's expected to be redeemed. Unless the pool is amended, that takes a higher rate.
-- A day's lines are each counted once, in their own pool, and nothing else changes the value sold or owed. A day that's been posted can never be posted again.
-- A day gives one recognition for each pool that it names, in the order first named, and changes no other pool. If it amends a pool or changes its rate, one other entry comes just before that, and brings the earlier redemptions to their target at the new totals and rate. That's a reversal, unless the pool is amended and the entry isn't negative. Each entry has the call's date, and its pool's cumulative amount.
+- Revenue never exceeds the expected breakage. Once redemptions reach the expected total, all of it is recognized, rounded down to the cent.
+- No call adds revenue out of the state's share, or out of value that's been spent.
+- No call gives a pool an excess or adds to one. So after every entry, its revenue fits in what's neither redeemed nor owed to the state, unless an earlier version saved it with an excess.
+- If a pool was saved with an excess, a day that names it leaves none, and a revision's entry reports exactly how much is left.
+- Only a reversal is negative. A revision or an expiry is a reversal exactly when the expected breakage fell.
+- Revenue only falls if the pool expects less breakage, either in all or for each dollar that's expected to be redeemed. Unless the pool is amended, that takes a higher rate.
+
+**Days**
+- Each line is counted once, in its own pool, and nothing else changes the value sold or owed. A day can't be posted twice.
+- A day gives one recognition for each pool that it names, in the order first named, and changes no other pool.
+- If a day amends a pool or changes its rate, one other entry comes just before the recognition. It brings the earlier redemptions to their target at the new totals and rate. For an amended pool it's a catch-up unless it's negative, and for any other it's a reversal.
+- A pool that a day names keeps its rate, unless that would leave an excess. Then it takes its actual rate after that day, rounded up.
+- A pool that's amended in its month of issue first goes back to the rate that staff gave. It ends with the same rate and revenue as if it had been registered with that rate and its new totals, and had all its redemptions that day.
+- Only registering, revising and expiring set the rate that staff gave.
+
+**Closing and expiring**
+- An open pool can be closed as it is, on any date that it takes, unless it was saved with an excess and still has it. Revising that pool to its actual rate lets it close.
+- A closing report adds up to the value sold. It only gives the state less than it's owed if there's no revenue and no remainder.
+- Any open pool can be expired on any date that it takes, even with an excess. It expires whole or not at all, and no other pool changes. It takes its actual rate, if it has one, and is closed.
+- An expiry's entry is exactly the change in the pool's revenue, and its report shows the revenue after that.
+- **An expiry doesn't always book all that lapsed.** It's proved to when the share that was redeemed fits exactly in a six-place rate. If the rate was rounded, the remainder is less than 0.01 + sold ÷ (1,000,000 × rate), which is small unless very little was redeemed. That limit doesn't apply to a pool with no redemptions, which books nothing.
+- A pool is open from the first day of its month until it's closed. After that it never changes.
+
+**Dates, refusals and saving**
+- Each entry has the call's date, and its pool's cumulative amount. A pool's `as_of` is the date of its latest entry or closing, or else the first day of its month.
 - No entry or closing is dated before a day that was already posted. A call that's refused as backdated names the earliest date that the pool would take.
-- A pool is open from the first day of its month until it's closed, and its `as_of` is that day or the date of its latest entry or closing. A closed pool never changes again.
 - Valid calls are accepted. A call that's refused changes nothing, and its reason is true, including the pool, date or amount that it names.
-- A closing report adds up to the value sold. It only gives the state less than it's owed if there's no revenue and no remainder. Any open pool can be closed on any date that it takes, after revising it to its actual rate if it has redemptions.
-- Any open pool can be expired on any date that it takes, even with an excess. It expires whole or not at all, and no other pool changes. It takes its actual rate, if it has one, and is closed. Its entry is exactly the change in its revenue, and its report shows the revenue after that.
-- An expiry leaves no remainder if the pool's new rate is exactly the share that was redeemed. If that rate was rounded, it leaves less than 0.01 + sold ÷ (1,000,000 × rate).
 - A ledger that's saved as JSON reads back equal.
-- The package never overflows or panics.
+- The package's calls never overflow or panic. Your own code still panics if it makes an `Amount` or a `Rate` that's out of range, or asks for `pools[month]` of a month that isn't registered.
 
 The proofs assume that Stet's own libraries keep their claims, and that memory doesn't run out. They end at what a call returns, so booking each entry once, and saving the ledger along with those entries, is up to the caller.
 
-**Checked at run time:** a ledger that's read from JSON is refused if a pool's figures disagree with each other, if a pool is dated before its month, or if it has redemptions and no day was posted in or after its month. A pool whose rate is above the one that staff gave has to have redemptions, no excess, and dates that allow it, but its earlier totals aren't saved, so reading can't tell whether that was ever its actual rate. There's no checksum, so don't edit a saved ledger by hand. Reading can't catch an older copy, or an edit that gives another possible ledger, such as moving `last_posted` back to an earlier day that's still in or after those months. Either would let a day be posted again, or an entry be dated before it. A missing `owed_to_state` is read as zero, so a pool with no redemptions yet can lose the state's share that way. A missing `raised_from` makes the current rate the one that staff gave. `json.decode_strict` catches those fields if they're misspelled, but not if they're deleted.
+**Checked at run time:** a ledger that's read from JSON is refused if a pool's figures disagree with each other, if a pool is dated before its month, or if it has redemptions and no day was posted in or after its month. A pool whose rate is above the one that staff gave also has to have redemptions, no excess, and dates that allow that rate.
+
+There's no checksum, so don't edit a saved ledger by hand. Reading can't catch:
+- An older copy, or an edit that gives another possible ledger. Moving `last_posted` back, or deleting it before anything is redeemed, can let a day be posted again, or an entry be dated before it.
+- A raised rate that was never the pool's actual rate, since its earlier totals aren't saved.
+- A missing `owed_to_state`, if the other figures still agree, as they do before anything is redeemed. It's read as zero, so the state's share is lost.
+- A missing `raised_from`, which makes the current rate the one that staff gave.
+
+`json.decode_strict` catches those fields if they're misspelled, but not if they're deleted.
 
 **Only tested:** the wording of each refusal, reading amounts and rates from text, the JSON's layout, and reading what earlier versions saved. That every ledger that's read could have been made by calls, or has an excess that an earlier version could have saved, is tested on all the cases of a small world of two pools. That an overtaken pool's two entries equal those of revising by hand and then posting is tested on generated pools. The tests also compare the ledger with a model in big integers.
