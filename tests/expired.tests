@@ -8,6 +8,7 @@ import breakage { Amount, Closing, Entry, EntryKind, Ledger, Line, Money, Rate, 
 const january = YearMonth { year: 2027, month: 1 }
 const february = YearMonth { year: 2027, month: 2 }
 const march_1 = Date { year: 2027, month: 3, day: 1 }
+const december_31 = Date { year: 2027, month: 12, day: 31 }
 const usual = Terms { sold: 1000, rate: 0.8, owed_to_state: 50 }
 
 fn jan(day: Int) -> Date { Date.of(2027, 1, day) else panic("that's a date") }
@@ -123,6 +124,44 @@ test "a pool can't expire before the last posted day, or twice" {
   expect ledger.expire(january, feb(8)) fails :backdated(january, feb(9))
   _ = ledger.expire(january, feb(9))
   expect ledger.expire(january, feb(each(8, 9, 10))) fails :closed(january)
+}
+
+test "a pool can't expire until its last day is posted" {
+  var ledger = redeemed(usual, 400)
+  expect refusal_of(ledger, (edit it) => _ = it.expire(january, feb(2)))
+    == "pool 2027-01 can't expire until 2027-02-02 is posted"
+  expect refusal_of(ledger, (edit it) => _ = it.expire(january, december_31))
+    == "pool 2027-01 can't expire until 2027-12-31 is posted"
+  expect not ledger.pools[january].is_closed
+  expect ledger.pools[january].recognized == 75 and ledger.rates() == (0.8, 0.8)
+
+  expect ledger.post_day(feb(2), [Redemption { pool: january, amount: 100 }])
+    == [entry(feb(2), :recognition, 18.75, 93.75)]
+  expiry = ledger.expire(january, feb(2))
+  expect expiry.entry == entry(feb(2), :catch_up, 356.25, 450)
+  expect figures_of(expiry.closing) == [1000, 500, 450, 50, 0]
+}
+
+test "a pool can't expire before any day is posted, but a day with no lines will do" {
+  var ledger = registered(Terms { sold: 0, rate: 0.8 })
+  expect refusal_of(ledger, (edit it) => _ = it.expire(january, jan(1)))
+    == "pool 2027-01 can't expire until 2027-01-01 is posted"
+
+  _ = ledger.post_day(jan(1), [])
+  expect ledger.expire(january, jan(1)).entry == entry(jan(1), :catch_up, 0, 0)
+}
+
+test "an expiry's other refusals come first, and revising and closing don't wait for their day" {
+  var ledger = redeemed(usual, 400)
+  expect ledger.revise(january, feb(10), 0.8) == entry(feb(10), :catch_up, 0, 75)
+  expect refusal_of(ledger, (edit it) => _ = it.expire(january, feb(5)))
+    == "pool 2027-01 can't take anything dated before 2027-02-10"
+  expect refusal_of(ledger, (edit it) => _ = it.expire(february, december_31))
+    == "pool 2027-02 isn't registered"
+
+  expect figures_of(ledger.close(january, december_31)) == [1000, 400, 75, 50, 475]
+  expect refusal_of(ledger, (edit it) => _ = it.expire(january, december_31))
+    == "pool 2027-01 is closed"
 }
 
 test "an empty pool keeps its rate, and still gets an entry" {
