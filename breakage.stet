@@ -88,6 +88,14 @@ pub type Ledger {
       @pools.get(month) is some(now) and (now == before or not (old self).is_posted_past(now.as_of))
     }
   }
+  // Revenue that's booked for good has to count all that customers spent. So only plain closing,
+  // which books none, can close a pool on any day but the last posted one.
+  claim every method except [close] {
+    every month, before in old @pools {
+      @pools.get(month) is some(now)
+        and if now.is_closed and not before.is_closed { @last_posted == now.as_of }
+    }
+  }
 
 // A ledger lasts for years, so its caller has to keep it between runs. Reading one back tests the
 // claims on Ledger and Pool, and fails if they don't hold.
