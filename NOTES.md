@@ -18,6 +18,7 @@
 10. After a day that amends a pool in its month of issue, it has the same rate and revenue as if it had been registered with those totals and the rate that staff gave, and had all its redemptions that day.
 11. A pool expires whole or not at all, and no other pool changes.
 12. An expiry's one entry is exactly the change in the pool's revenue, and its report shows the revenue after it.
+13. A pool only expires on the last posted day.
 
 ## Other rules
 - The state's share comes wholly out of the value that's expected to go unredeemed, so expected breakage is `sold × (1 − rate) − owed to the state`, or zero if that's negative.
@@ -34,6 +35,7 @@
 - Customers may redeem into the state's share. If less is left at closing than is owed, the report gives the state all that's left.
 - One bad line refuses the whole day, which can then be corrected and posted again. If it has several faults, the refusal names just one. Lines that arrive after their day was posted go in a later day.
 - Nothing on a pool can be dated before its month of issue, its latest entry or the last posted day, and the refusal names the latest of those. A pool that's unregistered or closed is refused as such, whatever the date.
+- An expiry is only refused for a day that isn't posted if its pool is registered and open, and its date isn't too early.
 - A month can be registered after later days have been posted.
 - A pool that's past its expected total keeps its rate as long as that leaves no excess, as when it has no breakage. So the rate that it ends up with can depend on how its redemptions were split into days.
 - A day amends a pool if it has a sale, a refund or a change in what's owed for it, even for zero, or lines that cancel out. Only the pool's totals at the end of the day count.

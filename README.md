@@ -74,14 +74,14 @@ fn main() {
 | `post_lines(date, lines)` | Posts one whole day, whose lines are each a `:redemption`, `:sale`, `:refund`, `:more_owed` or `:less_owed`. A reload is a sale in its card's pool. A day is posted once, by this call or by `post_day`, so put its redemptions in the same list. |
 | `revise(month, date, rate)` | Changes the expected rate, and returns a catch-up, or a reversal if the expected breakage fell. A catch-up is refused if it would take the state's share or value that's been spent, which only a rate below `actual_rate()` can do. |
 | `close(month, date)` | For cards that never expire. Closes a pool for good, and reports the value that was neither redeemed, recognized nor owed to the state. It posts no revenue. |
-| `expire(month, date)` | For cards that have expired. Books what lapsed and closes the pool. It returns an `Expiry`, with that `entry` and the `closing` report. |
+| `expire(month, date)` | For cards that have expired, once that day is posted. Books what lapsed and closes the pool. It returns an `Expiry`, with that `entry` and the `closing` report. |
 | `pools[month]` | A pool's `terms`, `redeemed`, `recognized`, `excess()`, `actual_rate()` and `given_rate()`, which is the rate that staff last gave by registering, revising or expiring. This panics for a month that isn't registered, where `pools.get(month)` returns none. |
 
-A revision, a closing or an expiry can be dated on the last posted day, but not before it, since those days may have been reported.
+A revision or a closing can be dated on or after the last posted day, but not before it, since those days may have been reported. **An expiry has to be dated on the last posted day,** so that it counts all that customers spent. Post that day first, even if it has no lines.
 
 A call that's refused fails with a `Refusal` that says why. An `Amount` is from 0 to 92,233,720,368,547,758.07, and a `Rate` is above 0 and at most 1, with six decimal places. Read them from text with `read_amount` and `read_rate`, which return none for anything else. To keep a ledger between runs, use `json.encode(ledger)` and `json.decode<Ledger>(text)`.
 
-**Check that no date is in the future before you pass it.** The package doesn't know today's date, and no call can undo one that's mistyped. A day that's posted as 2072 blocks every day, revision, closing and expiry before then, for every pool. A revision with that date blocks its pool, and every day that names it, and a closing or an expiry keeps its date for good. The only way back is an earlier saved ledger.
+**Check that no date is in the future before you pass it.** The package doesn't know today's date, and no call can undo one that's mistyped. A day that's posted as 2072 blocks every day, revision, closing and expiry before then, for every pool. A revision with that date blocks its pool, and every day that names it, and a closing keeps its date for good. The only way back is an earlier saved ledger.
 
 **If customers redeem more than was expected,** the package lowers the estimate by itself. Revenue that doesn't fit in what's neither redeemed nor owed to the state is an *excess*. If a day would leave a pool with one, the pool is first revised, on that date, to the actual rate that it will have after the day, rounded up. It gets two entries in a row: that reversal, even if it's zero, and then the recognition. So book every entry, and don't expect one for each pool. The new rate stays until the next revision, or until the pool is amended in its month of issue. demo/main.stet shows it (`stet run demo/main.stet`).
 
@@ -90,6 +90,7 @@ A call that's refused fails with a `Refusal` that says why. An `Amount` is from 
 **Expire a pool once its cards can't be redeemed any more, and close it if they never expire.** Both are final, so choose first: a closed pool can't be expired. What *lapses* is all that was neither redeemed nor owed to the state. An expiring pool takes its actual rate, or keeps its own if nothing was redeemed, and that becomes its `given_rate()`. It gets exactly one entry, even if it's zero, which is a reversal if the expected breakage fell, and otherwise a catch-up. For a pool of 100,000.00 at 0.9, with 2,000.00 owed and 85,000.00 redeemed:
 
 ```stet
+_ = ledger.post_day(today, [])  // Or today's lines, if it has any.
 expiry = ledger.expire(january, today)
 Console.print("{expiry.entry.kind} {expiry.entry.amount}")  // catch_up 5444.45
 Console.print("recognized {expiry.closing.recognized}")  // recognized 13000.00
@@ -125,7 +126,7 @@ These hold for pools of any size, and any sequence of calls on a ledger that's n
 **Closing and expiring**
 - An open pool can be closed as it is, on any date that it takes, unless it was saved with an excess and still has it. Revising that pool to its actual rate lets it close.
 - A closing report adds up to the value sold. It only gives the state less than it's owed if there's no revenue and no remainder.
-- Any open pool can be expired on any date that it takes, even with an excess. It expires whole or not at all, and no other pool changes. It takes its actual rate, if it has one, and is closed.
+- A pool only expires on the last posted day. Any open pool can be expired then, even with an excess, unless its `as_of` is later. It expires whole or not at all, and no other pool changes. It takes its actual rate, if it has one, and is closed.
 - An expiry's entry is exactly the change in the pool's revenue, and its report shows the revenue after that.
 - **An expiry doesn't always book all that lapsed.** It's proved to when the share that was redeemed fits exactly in a six-place rate. If the rate was rounded, the remainder is less than 0.01 + sold ÷ (1,000,000 × rate), which is small unless very little was redeemed. That limit doesn't apply to a pool with no redemptions, which books nothing.
 - A pool is open from the first day of its month until it's closed. After that it never changes.

@@ -506,10 +506,18 @@ pub fn Ledger.close(edit self, month: YearMonth, date: Date) -> Closing fails Re
 
 // Closes a pool whose cards have expired, after one entry that brings it to its actual rate, if it
 // has one. That books what lapsed, but never more than the pool's target. So if the rate had to be
-// rounded, or nothing was redeemed, the report can still have a remainder.
+// rounded, or nothing was redeemed, the report can still have a remainder. The date has to be the
+// last posted day, so post the cards' last day first, even if it has no lines.
 pub fn Ledger.expire(edit self, month: YearMonth, date: Date) -> Expiry fails Refusal {
-  claim succeeds == (old self).accepts(month, date)
-  claim if fails reason { (old self).refuses(month, date, reason) }
+  claim succeeds == ((old self).accepts(month, date) and old @last_posted == date)
+  claim if fails reason {
+    if (old self).accepts(month, date) {
+      reason == :expiry_not_posted(month, date) and (old self).is_new_day(date)
+    } else {
+      (old self).refuses(month, date, reason)
+    }
+  }
+
   claim if fails { identical(self, old self) }
   claim if succeeds {
     result.entry.records_expiry((old @pools)[month], @pools[month]) and result.entry.date == date
@@ -524,6 +532,8 @@ pub fn Ledger.expire(edit self, month: YearMonth, date: Date) -> Expiry fails Re
 
   @check_not_posted_past(month, date)
   edit found = @pools.get(month) else fail :unknown_pool(month)
+  found.check_accepts(date)
+  if @last_posted != date { fail :expiry_not_posted(month, date) }
   found.expire(date)
 }
 
@@ -645,7 +655,7 @@ pub spec fn Ledger.is_posted_past(self, date: Date) -> Bool {
   @last_posted is some(last) and last > date
 }
 
-// Whether a month's pool can take a revision, a closing or an expiry on a date.
+// Whether a month's pool is open, and a date isn't too early for a revision, closing or expiry.
 pub spec fn Ledger.accepts(self, month: YearMonth, date: Date) -> Bool {
   @pools.get(month) is some(found) and found.accepts(date) and not @is_posted_past(date)
 }
@@ -699,7 +709,8 @@ pub spec fn Ledger.refuses_day(
       | :rate_too_low(_, _)
       | :refunded_more_than_left(_)
       | :owed_less_than_zero(_)
-      | :sold_more_than_largest(_) => false
+      | :sold_more_than_largest(_)
+      | :expiry_not_posted(_, _) => false
   }
 }
 

@@ -272,7 +272,7 @@ internal fn Pool.expire(edit self, date: Date) -> Expiry fails Refusal {
   Expiry { entry, closing: @close(date) }
 }
 
-fn Pool.check_accepts(self, date: Date) fails Refusal {
+internal fn Pool.check_accepts(self, date: Date) fails Refusal {
   if @is_closed { fail :closed(@month) }
   if date < @as_of { fail :backdated(@month, @as_of) }
 }

@@ -17,6 +17,7 @@ pub type Refusal =
   | refunded_more_than_left(YearMonth)
   | owed_less_than_zero(YearMonth)
   | sold_more_than_largest(YearMonth)
+  | expiry_not_posted(YearMonth, date: Date)
 
 Refusal is Shown {
   fn text(self) -> Text {
@@ -35,6 +36,7 @@ Refusal is Shown {
       :refunded_more_than_left(month) => "pool {month} can't refund more than is left"
       :owed_less_than_zero(month) => "pool {month} can't owe the state less than zero"
       :sold_more_than_largest(month) => "pool {month} can't hold more than the largest amount"
+      :expiry_not_posted(month, date) => "pool {month} can't expire until {date} is posted"
     }
   }
 }

@@ -3,7 +3,9 @@
 import json
 import time { Date, YearMonth }
 
-import breakage { Amount, Closing, Entry, EntryKind, Ledger, Line, Money, Rate, Redemption, Terms }
+import breakage {
+  Amount, Closing, Entry, EntryKind, Expiry, Ledger, Line, Money, Rate, Redemption, Terms,
+}
 
 const january = YearMonth { year: 2027, month: 1 }
 const february = YearMonth { year: 2027, month: 2 }
@@ -43,6 +45,12 @@ fn redeemed(terms: Terms, amount: Amount) -> Ledger {
   ledger
 }
 
+// Posts a day with no lines, and then expires January on it.
+fn Ledger.post_and_expire(edit self, date: Date) -> Expiry {
+  _ = @post_day(date, [])
+  @expire(january, date)
+}
+
 // The words of a call's refusal, which has to leave the ledger as it was.
 fn refusal_of<E: Shown>(ledger: Ledger, call: fn(edit Ledger) fails E) -> Text {
   var after = copy ledger
@@ -59,7 +67,7 @@ test "expiring books what lapsed, where closing only reports it" {
   var closed = copy ledger
   expect figures_of(closed.close(january, march_1)) == [100_000, 85_000, 7_555.55, 2_000, 5_444.45]
 
-  expiry = ledger.expire(january, march_1)
+  expiry = ledger.post_and_expire(march_1)
   expect expiry.entry == entry(march_1, :catch_up, 5_444.45, 13_000)
   expect figures_of(expiry.closing) == [100_000, 85_000, 13_000, 2_000, 0]
   expect expiry.closing.pool == january and expiry.closing.date == march_1
@@ -80,7 +88,7 @@ test "an overtaken pool's rate becomes the one that staff gave" {
 test "nothing lapses if customers spent some of the state's share" {
   var ledger = redeemed(usual, 400)
   ledger.redeem(feb(2), 580)
-  expiry = ledger.expire(january, feb(3))
+  expiry = ledger.post_and_expire(feb(3))
   expect expiry.entry == entry(feb(3), :catch_up, 0, 0)
   expect figures_of(expiry.closing) == [1000, 980, 0, 20, 0]
 }
@@ -96,14 +104,14 @@ test "an amended pool expires at its new totals, and other pools carry on" {
     Line { pool: february, kind: :redemption, amount: 90 },
   ])
 
-  expiry = first.expire(january, feb(28))
+  expiry = first.post_and_expire(feb(28))
   expect expiry.entry == entry(feb(28), :catch_up, 293.75, 425) and first.rates() == (0.6, 0.6)
   expect figures_of(expiry.closing) == [1250, 750, 425, 75, 0]
 
   var ledger = json.decode<Ledger>(json.encode(first))
-  expect refusal_of(ledger, (edit it) => it.redeem(feb(3), 1)) == "pool 2027-01 is closed"
-  expect ledger.post_day(feb(3), [Redemption { pool: february, amount: 90 }])
-    == [Entry { pool: february, date: feb(3), kind: :recognition, amount: 10, cumulative: 20 }]
+  expect refusal_of(ledger, (edit it) => it.redeem(march_1, 1)) == "pool 2027-01 is closed"
+  expect ledger.post_day(march_1, [Redemption { pool: february, amount: 90 }])
+    == [Entry { pool: february, date: march_1, kind: :recognition, amount: 10, cumulative: 20 }]
 }
 
 test "expiring is refused in the same words as closing, and changes nothing" {
@@ -166,7 +174,7 @@ test "an expiry's other refusals come first, and revising and closing don't wait
 
 test "an empty pool keeps its rate, and still gets an entry" {
   var ledger = registered(Terms { sold: 0, rate: 0.8 })
-  expiry = ledger.expire(january, jan(1))
+  expiry = ledger.post_and_expire(jan(1))
   expect expiry.entry == entry(jan(1), :catch_up, 0, 0)
   expect figures_of(expiry.closing) == [0, 0, 0, 0, 0] and expiry.closing.unrecognized_breakage == 0
   expect ledger.rates() == (0.8, 0.8)
@@ -187,7 +195,7 @@ test "expiring reverses an excess that was saved" {
   )
   expect ledger.pools[january].excess() == 20
 
-  expiry = ledger.expire(january, feb(3))
+  expiry = ledger.post_and_expire(feb(3))
   expect expiry.entry == entry(feb(3), :reversal, -20, 130) and ledger.pools[january].excess() == 0
   expect figures_of(expiry.closing) == [1000, 820, 130, 50, 0]
 }
@@ -197,7 +205,7 @@ test "expiring reverses an excess that was saved" {
 
 test "a rate that's rounded up leaves a remainder" {
   var ledger = redeemed(Terms { sold: 100_000, rate: 0.9, owed_to_state: 2_000 }, 85_000.01)
-  expiry = ledger.expire(january, march_1)
+  expiry = ledger.post_and_expire(march_1)
   expect expiry.entry == entry(march_1, :catch_up, 5_444.33, 12_999.88)
   expect figures_of(expiry.closing) == [100_000, 85_000.01, 12_999.88, 2_000, 0.11]
   expect ledger.rates() == (0.850001, 0.850001)
@@ -213,7 +221,7 @@ test "rounding the rate up can make the entry a reversal" {
 
 test "a pool with no redemptions recognizes nothing, and reports all that lapsed" {
   var ledger = registered(usual)
-  expiry = ledger.expire(january, feb(1))
+  expiry = ledger.post_and_expire(feb(1))
   expect expiry.entry == entry(feb(1), :catch_up, 0, 0)
   expect figures_of(expiry.closing) == [1000, 0, 0, 50, 950]
   expect ledger.rates() == (0.8, 0.8) and ledger.pools[january].is_closed

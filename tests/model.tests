@@ -23,9 +23,10 @@ type Step =
   | revise(PoolIndex, Rate, DaysBack)
   | close(PoolIndex, DaysBack)
   | expire(PoolIndex, DaysBack)
+  | post_and_expire(PoolIndex)
 
 // Amounts are in cents, and rates are in millionths. `posted` adds up the package's entries, and
-// `earliest` is the date of the latest entry or of the last posted day, whichever is later.
+// `earliest` is the date of the latest entry or `last_posted`, whichever is later.
 type Model {
   sold: Int,
   rate: Int,
@@ -34,6 +35,7 @@ type Model {
   redeemed: Int = 0,
   posted: Int = 0,
   earliest: Date,
+  last_posted: Date? = none,
   is_closed: Bool = false,
 }
 
@@ -61,6 +63,11 @@ fn Model.book(edit self, entry: Entry) {
   @posted += entry.amount.units
   expect @posted == @target() and entry.cumulative.units == @posted
   expect entry.excess.units == max(@posted - @unspoken_for(), 0)
+}
+
+fn Model.end_day(edit self, date: Date) {
+  @earliest = date
+  @last_posted = date
 }
 
 // In millionths, rounded up.
@@ -166,7 +173,7 @@ fn redeem(
   }
 
   expect entries.is_empty()
-  for edit model in models { model.earliest = date }
+  for edit model in models { model.end_day(date) }
 }
 
 fn post_lines(edit ledger: Ledger, edit models: List<Model>, date: Date, lines: [Line]) {
@@ -198,7 +205,7 @@ fn post_lines(edit ledger: Ledger, edit models: List<Model>, date: Date, lines: 
   }
 
   expect entries.is_empty()
-  for edit model in models { model.earliest = date }
+  for edit model in models { model.end_day(date) }
 }
 
 fn revise(edit ledger: Ledger, edit model: Model, month: YearMonth, date: Date, rate: Rate) {
@@ -253,6 +260,11 @@ fn expire(edit ledger: Ledger, edit model: Model, month: YearMonth, date: Date) 
     return
   }
 
+  if model.last_posted != date {
+    expect ledger.expire(month, date) fails :expiry_not_posted(month, date)
+    return
+  }
+
   before = model.breakage()
   if model.redeemed > 0 { model.rate = model.actual_rate() }
   model.given_rate = model.rate
@@ -281,6 +293,7 @@ fn ledger_of(openings: [Opening], edit models: List<Model>) -> Ledger {
       given_rate: opening.rate.units,
       owed: part_of(sold, opening.owed),
       earliest: day(0),
+      last_posted: day(0),
     }
 
     if opening.saved is some(share) {
@@ -322,6 +335,10 @@ test "the ledger agrees with the model" (openings: [Opening; 2], steps: List<Ste
         revise(edit ledger, edit models[i], month_of(i), day(at + 1 - back), rate)
       :close(i, back) => close(edit ledger, edit models[i], month_of(i), day(at + 1 - back))
       :expire(i, back) => expire(edit ledger, edit models[i], month_of(i), day(at + 1 - back))
+      :post_and_expire(i) => {
+        post_lines(edit ledger, edit models, date, [])
+        expire(edit ledger, edit models[i], month_of(i), date)
+      }
     }
 
     for i, model in models {
@@ -365,7 +382,9 @@ test "a pool that's fed in daily agrees with the model" (
     expect json.decode<Ledger>(json.encode(ledger)) == ledger
   }
 
+  post_lines(edit ledger, edit models, day(25 + days.size), [])
   expire(edit ledger, edit models[1], pool, day(25 + days.size))
+  expect ledger.pools[pool].is_closed
 }
 
 test "the largest pool doesn't drift in ten years of days" {
