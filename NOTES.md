@@ -21,6 +21,7 @@
 13. A pool only expires on the last posted day.
 
 ## Other rules
+- *Owed* is the state's whole share, paid or not, in a pool and in its closing report. Payments are never posted, and less owed is only for a share that was overstated. The package can't tell the two apart, so it can't refuse a payment.
 - The state's share comes wholly out of the value that's expected to go unredeemed, so expected breakage is `sold × (1 − rate) − owed to the state`, or zero if that's negative.
 - A closed pool's remainder is the value that was neither redeemed, recognized nor owed to the state. The report also gives the expected breakage that was never recognized. Plain closing posts no revenue.
 - An expiry is a revision to the pool's actual rate, rounded up, or to its own rate if nothing was redeemed, and then a closing on the same date. So its entry can be a small reversal just because of that rounding.

@@ -5,7 +5,7 @@ A Stet package that recognizes the value of gift cards that's expected never to 
     expected breakage    = sold − expected redemptions − owed to the state, or else zero
     target               = expected breakage × redeemed ÷ expected redemptions, at most the expected breakage
 
-The arithmetic is exact, and only the target is rounded, down to the cent. Each entry is the change in that rounded target. The package reads no clock and no files.
+*Owed* always means the state's whole share, paid or not. The arithmetic is exact, and only the target is rounded, down to the cent. Each entry is the change in that rounded target. The package reads no clock and no files.
 
 ## Using it
 Add it to your project with `stet add PATH/TO/THIS/FOLDER finance/breakage`.
@@ -71,9 +71,9 @@ fn main() {
 |-|-|
 | `register(month, terms)` | Adds the pool of cards that were issued in a month. |
 | `post_day(date, redemptions)` | Posts one whole day that only has redemptions, and returns a recognition for each pool that it names, after a reversal if the pool's estimate was overtaken. Each day has to be later than the last. |
-| `post_lines(date, lines)` | Posts one whole day, whose lines are each a `:redemption`, `:sale`, `:refund`, `:more_owed` or `:less_owed`. A reload is a sale in its card's pool. A day is posted once, by this call or by `post_day`, so put its redemptions in the same list. |
+| `post_lines(date, lines)` | Posts one whole day, whose lines are each a `:redemption`, `:sale`, `:refund`, `:more_owed` or `:less_owed`. A reload is a sale in its card's pool. `:less_owed` is only for a share that was overstated, and never for a payment. A day is posted once, by this call or by `post_day`, so put its redemptions in the same list. |
 | `revise(month, date, rate)` | Changes the expected rate, and returns a catch-up, or a reversal if the expected breakage fell. A catch-up is refused if it would take the state's share or value that's been spent, which only a rate below `actual_rate()` can do. |
-| `close(month, date)` | For cards that never expire. Closes a pool for good, and reports the value that was neither redeemed, recognized nor owed to the state. It posts no revenue. |
+| `close(month, date)` | For cards that never expire. Closes a pool for good, and reports the value that was neither redeemed, recognized nor owed to the state. It posts no revenue. The report's `owed_to_state` is the state's whole share, paid or not, or all that's unredeemed if that's less. |
 | `expire(month, date)` | For cards that have expired, once that day is posted. Books what lapsed and closes the pool. It returns an `Expiry`, with that `entry` and the `closing` report. |
 | `pools[month]` | A pool's `terms`, `redeemed`, `recognized`, `excess()`, `actual_rate()` and `given_rate()`, which is the rate that staff last gave by registering, revising or expiring. This panics for a month that isn't registered, where `pools.get(month)` returns none. |
 
@@ -82,6 +82,8 @@ A revision or a closing can be dated on or after the last posted day, but not be
 A call that's refused fails with a `Refusal` that says why. An `Amount` is from 0 to 92,233,720,368,547,758.07, and a `Rate` is above 0 and at most 1, with six decimal places. Read them from text with `read_amount` and `read_rate`, which return none for anything else. To keep a ledger between runs, use `json.encode(ledger)` and `json.decode<Ledger>(text)`.
 
 **Check that no date is in the future before you pass it.** The package doesn't know today's date, and no call can undo one that's mistyped. A day that's posted as 2072 blocks every day, revision, closing and expiry before then, for every pool. A revision with that date blocks its pool, and every day that names it, and a closing keeps its date for good. The only way back is an earlier saved ledger.
+
+**Never post a payment to the state.** What's owed is the state's whole share, paid or not, and `:less_owed` is only for a share that was overstated. The package can't tell a payment from such a correction, so it would turn the state's money into revenue. Take a pool of 1,000.00, with 50.00 owed and 400.00 redeemed. If paying the 50.00 is posted as `:less_owed`, expiring the pool recognizes 600.00, though only 550.00 is ours. Keep payments in your own books, and take them off a closing's or an expiry's `owed_to_state` to find what's left to pay.
 
 **If customers redeem more than was expected,** the package lowers the estimate by itself. Revenue that doesn't fit in what's neither redeemed nor owed to the state is an *excess*. If a day would leave a pool with one, the pool is first revised, on that date, to the actual rate that it will have after the day, rounded up. It gets two entries in a row: that reversal, even if it's zero, and then the recognition. So book every entry, and don't expect one for each pool. The new rate stays until the next revision, or until the pool is amended in its month of issue. demo/main.stet shows it (`stet run demo/main.stet`).
 
@@ -138,7 +140,7 @@ These hold for pools of any size, and any sequence of calls on a ledger that's n
 - A ledger that's saved as JSON reads back equal.
 - The package's calls never overflow or panic. Your own code still panics if it makes an `Amount` or a `Rate` that's out of range, or asks for `pools[month]` of a month that isn't registered.
 
-The proofs assume that Stet's own libraries keep their claims, and that memory doesn't run out. They end at what a call returns, so booking each entry once, and saving the ledger along with those entries, is up to the caller.
+The proofs assume that Stet's own libraries keep their claims, and that memory doesn't run out. They end at what a call returns, so booking each entry once, and saving the ledger along with those entries, is up to the caller. So is posting the right lines: the state's share is only protected as it was posted.
 
 **Checked at run time:** a ledger that's read from JSON is refused if a pool's figures disagree with each other, if a pool is dated before its month, or if it has redemptions and no day was posted in or after its month. A pool whose rate is above the one that staff gave also has to have redemptions, no excess, and dates that allow that rate.
 

@@ -196,6 +196,8 @@ pub fn Ledger.post_day(edit self, date: Date, redemptions: [Redemption]) -> List
 // Posts all of one day's lines, of any kind, in place of `post_day`. Only each pool's totals count,
 // and pools come in the order first named. One that only has redemptions is posted as by
 // `post_day`. Any other is amended, and gets a catch-up or a reversal and then its recognition.
+// Never post a payment to the state. `:less_owed` is only for a share that was overstated, and
+// would turn the payment into revenue.
 pub fn Ledger.post_lines(edit self, date: Date, lines: [Line]) -> List<Entry> fails Refusal {
   claim if fails { identical(self, old self) }
   claim succeeds
@@ -474,7 +476,8 @@ pub fn Ledger.revise(edit self, month: YearMonth, date: Date, rate: Rate) -> Ent
   found.revise(date, rate)
 }
 
-// Closes a pool for good, and reports what remains of it. This posts no revenue.
+// Closes a pool for good, and reports what remains of it. This posts no revenue. The report's
+// amount owed is the state's whole share, paid or not.
 pub fn Ledger.close(edit self, month: YearMonth, date: Date) -> Closing fails Refusal {
   claim succeeds == ((old self).accepts(month, date) and (old @pools)[month].excess() == 0)
   claim if fails reason {

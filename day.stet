@@ -8,8 +8,8 @@ pub type LineKind =
   | redemption
   | sale       // Adds to the value sold. A reload is a sale in its card's pool.
   | refund     // Takes from the value sold, and isn't a redemption.
-  | more_owed  // Adds to what's owed to the state.
-  | less_owed  // Takes from it.
+  | more_owed  // Adds to what's owed to the state, which is its whole share, paid or not.
+  | less_owed  // Only corrects a share that was overstated. Payments to the state are never posted.
 
 // Something that happened to the cards issued in one month.
 pub data Line { pool: YearMonth, kind: LineKind, amount: Amount }

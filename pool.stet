@@ -48,7 +48,9 @@ pub data Closing {
   sold: Amount,
   redeemed: Amount,
   recognized: Amount,
-  owed_to_state: Amount,  // What's owed, or all that's unredeemed if that's less.
+  // The state's whole share, paid or not, or all that's unredeemed if that's less. Payments are
+  // never posted, so this isn't what's left to pay.
+  owed_to_state: Amount,
   remainder: Amount,
   unrecognized_breakage: Amount,  // The part of the remainder that was expected breakage.
 }

@@ -16,7 +16,8 @@ pub type Fraction = Decimal(6)
 
 const million = 1_000_000
 
-// The state's share can't be more than the value sold. The ledger refuses terms where it is.
+// What's owed to the state is its whole share, paid or not. That can't be more than the value sold,
+// and the ledger refuses terms where it is.
 pub data Terms { sold: Amount, rate: Rate, owed_to_state: Amount = 0 }
 
 // The value that's expected to be neither redeemed nor owed to the state, rounded down to the cent.

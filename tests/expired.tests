@@ -93,6 +93,16 @@ test "nothing lapses if customers spent some of the state's share" {
   expect figures_of(expiry.closing) == [1000, 980, 0, 20, 0]
 }
 
+// README.md warns of this, since the package can't tell a payment from a correction.
+test "the state's share only stays out of revenue if paying it isn't posted" {
+  var ledger = redeemed(usual, 400)
+  var misposted = copy ledger
+  expect figures_of(ledger.post_and_expire(feb(2)).closing) == [1000, 400, 550, 50, 0]
+
+  _ = misposted.post_lines(feb(2), [Line { pool: january, kind: :less_owed, amount: 50 }])
+  expect figures_of(misposted.expire(january, feb(2)).closing) == [1000, 400, 600, 0, 0]
+}
+
 test "an amended pool expires at its new totals, and other pools carry on" {
   var first = redeemed(usual, 400)
   first.register(february, Terms { sold: 500, rate: 0.9 })
