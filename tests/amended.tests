@@ -71,13 +71,55 @@ test "early redemptions don't set a young pool's rate for good" {
   expect ledger.rate() == 0.9
 }
 
-test "after its month, an amended pool starts from its current rate" {
+test "sales that arrive after their month bring back the rate that staff gave" {
+  var ledger = nothing_sold()
+  _ = ledger.post_lines(jan(31), [line(:sale, 100), line(:redemption, 100)])
+  expect ledger.pools[january].recognized == 0 and ledger.rate() == 1
+
+  expect ledger.post_lines(feb(1), [line(:sale, 9900)]) == restated(feb(1), :catch_up, 25, 25)
+  expect ledger.rate() == 0.8
+  expect ledger.post_lines(feb(2), [line(:redemption, 3900)])
+    == [entry(feb(2), :recognition, 975, 1000)]
+}
+
+test "undoing a mistaken refund brings back the rate that staff gave" {
+  var first = partly_redeemed()
+  expect first.post_lines(feb(2), [line(:refund, 590)]) == restated(feb(2), :reversal, -75, 0)
+  expect first.rate() == 0.97561
+
+  var ledger = json.decode<Ledger>(json.encode(first))
+  expect ledger.post_lines(feb(3), [line(:sale, 590)]) == restated(feb(3), :catch_up, 75, 75)
+  expect ledger.rate() == 0.8
+}
+
+test "after its month, a pool starts from its current rate if the given one would leave an excess" {
   var ledger = partly_redeemed()
   _ = ledger.post_day(feb(2), [Redemption { pool: january, amount: 420 }])
   expect ledger.pools[january].recognized == 130 and ledger.rate() == 0.82
-  expect ledger.post_lines(feb(3), [line(:sale, 100)]) == restated(feb(3), :catch_up, 4.54, 134.54)
-  expect ledger.rate() == 0.82
+
+  (lines, entries, rate): (List<Line>, List<Entry>, Rate) = each(
+    ([line(:sale, 24.98)], restated(feb(3), :catch_up, 1.21, 131.21), 0.82),
+    ([line(:sale, 24.99)], restated(feb(3), :catch_up, 24.99, 154.99), 0.8),
+    ([line(:sale, 100)], restated(feb(3), :catch_up, 28.40, 158.40), 0.8),
+    (
+      [line(:sale, 100), line(:redemption, 70)],
+      [entry(feb(3), :catch_up, 4.54, 134.54), entry(feb(3), :recognition, 11.49, 146.03)],
+      0.82,
+    ),
+  )
+  expect ledger.post_lines(feb(3), lines) == entries and ledger.rate() == rate
   expect json.decode<Ledger>(json.encode(ledger)) == ledger
+}
+
+test "a pool that an earlier version left at a raised rate keeps it until it's amended" {
+  saved = `{"pools":{"2027-01":{"month":"2027-01","terms":{"sold":10000.00,"rate":1.000000,"owed_to_state":0.00},"redeemed":4000.00,"recognized":0.00,"as_of":"2027-02-02","is_closed":false,"raised_from":0.800000}},"last_posted":"2027-02-02"}`
+  var ledger = json.decode<Ledger>(saved)
+  expect json.encode(ledger) == saved
+
+  expect ledger.post_lines(feb(3), [line(:redemption, 400)]) == [entry(feb(3), :recognition, 0, 0)]
+  expect ledger.rate() == 1
+  expect ledger.post_lines(feb(4), [line(:sale, 0)]) == restated(feb(4), :catch_up, 1100, 1100)
+  expect ledger.rate() == 0.8
 }
 
 test "revenue can fall while the expected breakage rises" {
