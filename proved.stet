@@ -118,6 +118,28 @@ pub fn post_lines_twice(
   false
 }
 
+// In any month, a day that amends a pool doesn't leave it at a raised rate that it has no need of.
+pub fn amend_pool(edit ledger: Ledger, month: YearMonth, date: Date, lines: [Line]) -> Pool {
+  proved require ledger.pools.has(month)
+  proved require lines.any(line => line.pool == month and line.kind != :redemption)
+  spec given = (old ledger).pools[month].given_rate()
+
+  // It has the rate that staff gave, unless that would leave an excess.
+  claim if succeeds and result.terms.rate != given {
+    Terms { ..result.terms, rate: given }.target(result.redeemed)
+      > max(result.terms.sold - result.redeemed - result.terms.owed_to_state, 0)
+  }
+
+  // So if customers have redeemed no more than staff expected, it's missing no revenue.
+  claim if succeeds and result.redeemed.units * 1_000_000 <= result.terms.sold.units * given.units {
+    Terms { ..result.terms, rate: given }.is_target(result.redeemed.units, result.recognized.units)
+  }
+
+  _ = ledger.post_lines(date, lines)
+  prove change_to(month, lines).is_amended
+  ledger.pools[month]
+}
+
 // A pool that's amended in its month of issue doesn't depend on its history. This posts such a day,
 // and returns a pool that was instead registered with the same totals and the rate that staff gave,
 // and had all of its redemptions on that day.

@@ -55,6 +55,14 @@ test "a young pool that was overtaken is like one that never was" {
   expect ledger.pools[january].recognized == 237.50
 }
 
+test "an older pool that was overtaken goes back to the rate that staff gave" {
+  var ledger = one_pool()
+  _ = ledger.post_day(day(1), [Redemption { pool: january, amount: 950 }])
+  sale = [Line { pool: january, kind: :sale, amount: 1000 }]
+  next_year = Date { year: 2028, month: 1, day: 1 }
+  expect amend_pool(edit ledger, january, next_year, sale).recognized == 237.50
+}
+
 test "a closed pool gets no entry from later steps" {
   var ledger = one_pool()
   later: List<Step> = [:post_day(day(2), lines()), :post_day(day(2), [])]

@@ -112,7 +112,11 @@ fn Model.amend(
   take after: Model,
   edit entries: List<Entry>,
 ) {
-  if date <= month.last_day() { after.rate = @given_rate }
+  as_given = Model { ..after, rate: @given_rate }
+  if date <= month.last_day() or as_given.target() <= as_given.unspoken_for() {
+    after.rate = @given_rate
+  }
+
   if after.target() > after.unspoken_for() { after.rate = after.actual_rate() }
 
   self = Model { ..after, redeemed: @redeemed }
