@@ -19,6 +19,7 @@
 11. A pool expires whole or not at all, and no other pool changes.
 12. An expiry's one entry is exactly the change in the pool's revenue, and its report shows the revenue after it.
 13. A pool only expires on the last posted day.
+14. After any day that amends a pool, it has the rate that staff gave, unless that would leave an excess.
 
 ## Other rules
 - *Owed* is the state's whole share, paid or not, in a pool and in its closing report. Payments are never posted, and less owed is only for a share that was overstated. The package can't tell the two apart, so it can't refuse a payment.
@@ -40,9 +41,9 @@
 - A month can be registered after later days have been posted.
 - A pool that's past its expected total keeps its rate as long as that leaves no excess, as when it has no breakage. So the rate that it ends up with can depend on how its redemptions were split into days.
 - A day amends a pool if it has a sale, a refund or a change in what's owed for it, even for zero, or lines that cancel out. Only the pool's totals at the end of the day count.
-- An amended pool starts from the rate that staff gave if the day is in its month of issue, and otherwise from its current rate. If that would leave an excess, it takes its actual rate, rounded up.
+- An amended pool starts from the rate that staff gave if the day is in its month of issue, or if that rate leaves no excess on the day's final totals. Otherwise it starts from its current rate. If the rate that it starts from would leave an excess, it takes its actual rate, rounded up.
 - An amended pool's first entry is a reversal only if it's negative. So one of zero is a catch-up, even if the estimate fell, where a revision's would be a reversal.
-- Only registering, or a revision or an expiry that's accepted, sets the rate that staff gave. A pool that an earlier version saved has its current rate as that one.
+- Only registering, or a revision or an expiry that's accepted, sets the rate that staff gave. A pool that an earlier version saved without it has its current rate as that one.
 - An entry is returned even if its amount is zero. A pool that a day doesn't name gets none.
 - A revision that leaves the expected breakage the same is a catch-up of zero.
 - An amount or a rate in text may have a plus sign or an exponent, as in `1e3`, but no spaces or separators.

@@ -85,9 +85,11 @@ A call that's refused fails with a `Refusal` that says why. An `Amount` is from 
 
 **Never post a payment to the state.** What's owed is the state's whole share, paid or not, and `:less_owed` is only for a share that was overstated. The package can't tell a payment from such a correction, so it would turn the state's money into revenue. Take a pool of 1,000.00, with 50.00 owed and 400.00 redeemed. If paying the 50.00 is posted as `:less_owed`, expiring the pool recognizes 600.00, though only 550.00 is ours. Keep payments in your own books, and take them off a closing's or an expiry's `owed_to_state` to find what's left to pay.
 
-**If customers redeem more than was expected,** the package lowers the estimate by itself. Revenue that doesn't fit in what's neither redeemed nor owed to the state is an *excess*. If a day would leave a pool with one, the pool is first revised, on that date, to the actual rate that it will have after the day, rounded up. It gets two entries in a row: that reversal, even if it's zero, and then the recognition. So book every entry, and don't expect one for each pool. The new rate stays until the next revision, or until the pool is amended in its month of issue. demo/main.stet shows it (`stet run demo/main.stet`).
+**If customers redeem more than was expected,** the package lowers the estimate by itself. Revenue that doesn't fit in what's neither redeemed nor owed to the state is an *excess*. If a day would leave a pool with one, the pool is first revised, on that date, to the actual rate that it will have after the day, rounded up. It gets two entries in a row: that reversal, even if it's zero, and then the recognition. So book every entry, and don't expect one for each pool. The new rate stays until it's overtaken too, or the pool is revised, or an amendment lowers it as described below. demo/main.stet shows it (`stet run demo/main.stet`).
 
-**A pool is *amended* on a day that has any line for it but a redemption,** even for zero. Only its totals at the end of the day count. In its month of issue it starts again from `given_rate()`, and after that from its current rate. If that would leave an excess, it takes its actual rate. It gets exactly two entries, even if they're zero. The first brings its earlier redemptions to their target at the new totals and rate, and is a reversal if it's negative, and otherwise a catch-up. The second is the recognition. So revenue can fall while the rate doesn't rise. The day is refused if a pool would refund more than is left, owe less than zero, hold more than the largest amount, or have more redeemed or owed than was sold.
+**A pool is *amended* on a day that has any line for it but a redemption,** even for zero. Only its totals at the end of the day count. It goes back to `given_rate()` if that leaves no excess, so late sales undo a rate that was raised for want of them. Otherwise, in its month of issue, it takes its actual rate. After that month it keeps its current rate, and only takes its actual rate if the current one would leave an excess too. It gets exactly two entries, even if they're zero. The first brings its earlier redemptions to their target at the new totals and rate, and is a reversal if it's negative, and otherwise a catch-up. The second is the recognition. So revenue can fall while the rate doesn't rise. The day is refused if a pool would refund more than is left, owe less than zero, hold more than the largest amount, or have more redeemed or owed than was sold.
+
+**After its month, a raised rate goes all the way back or doesn't fall at all.** If late sales still leave a pool past what staff expected, it can stay well above its actual rate, and earn too little until staff revise it. Take a pool at 0.8 that sold and redeemed 100.00, so that its rate is 1. A late sale of 25.00 brings back 0.8, and 25.00 of revenue. One of 20.00 leaves it at 1, with no revenue, until it's revised to its `actual_rate()`.
 
 **Expire a pool once its cards can't be redeemed any more, and close it if they never expire.** Both are final, so choose first: a closed pool can't be expired. What *lapses* is all that was neither redeemed nor owed to the state. An expiring pool takes its actual rate, or keeps its own if nothing was redeemed, and that becomes its `given_rate()`. It gets exactly one entry, even if it's zero, which is a reversal if the expected breakage fell, and otherwise a catch-up. For a pool of 100,000.00 at 0.9, with 2,000.00 owed and 85,000.00 redeemed:
 
@@ -103,7 +105,7 @@ Console.print("remainder {expiry.closing.remainder}")  // remainder 0.00
 - The actual rate is rounded up to six places, as most are. Had that pool redeemed 85,000.01, it would have 0.11 left. This grows with the pool, and is larger if very little of it was redeemed.
 - If nothing was redeemed, nothing is recognized, and all that lapsed is left.
 
-A pool that an earlier version saved has its current rate as its `given_rate()`. An earlier version can read today's ledgers too, but forgets that rate. A ledger that one saved with an excess still reads as it was. That pool shows its `excess()`, and won't close, until a day names it, even for zero, or a revision reverses it, as one to its `actual_rate()` does. It can be expired as it is, and that entry reverses the excess.
+A pool that was saved without a `given_rate()` has its current rate as that one. A version from before that rate was saved can read today's ledgers too, but forgets it. A pool that an earlier version left at a raised rate, despite late sales, stays there until it's next amended, even by a sale of 0.00, or revised. A ledger that was saved with an excess still reads as it was. That pool shows its `excess()`, and won't close, until a day names it, even for zero, or a revision reverses it, as one to its `actual_rate()` does. It can be expired as it is, and that entry reverses the excess.
 
 ## What's proved
 These hold for pools of any size, and any sequence of calls on a ledger that's new or was read back.
@@ -122,7 +124,8 @@ These hold for pools of any size, and any sequence of calls on a ledger that's n
 - A day gives one recognition for each pool that it names, in the order first named, and changes no other pool.
 - If a day amends a pool or changes its rate, one other entry comes just before the recognition. It brings the earlier redemptions to their target at the new totals and rate. For an amended pool it's a catch-up unless it's negative, and for any other it's a reversal.
 - A pool that a day names keeps its rate, unless that would leave an excess. Then it takes its actual rate after that day, rounded up.
-- A pool that's amended in its month of issue first goes back to the rate that staff gave. It ends with the same rate and revenue as if it had been registered with that rate and its new totals, and had all its redemptions that day.
+- A pool that's amended in any month first goes back to the rate that staff gave, if that leaves no excess. So if it has redeemed no more than staff expected, it has all the revenue that their rate gives it.
+- A pool that's amended in its month of issue always starts from that rate. It ends with the same rate and revenue as if it had been registered with that rate and its new totals, and had all its redemptions that day.
 - Only registering, revising and expiring set the rate that staff gave.
 
 **Closing and expiring**
@@ -152,4 +155,4 @@ There's no checksum, so don't edit a saved ledger by hand. Reading can't catch:
 
 `json.decode_strict` catches those fields if they're misspelled, but not if they're deleted.
 
-**Only tested:** the wording of each refusal, reading amounts and rates from text, the JSON's layout, and reading what earlier versions saved. That every ledger that's read could have been made by calls, or has an excess that an earlier version could have saved, is tested on all the cases of a small world of two pools. That an overtaken pool's two entries equal those of revising by hand and then posting is tested on generated pools. The tests also compare the ledger with a model in big integers.
+**Only tested:** the wording of each refusal, reading amounts and rates from text, the JSON's layout, and reading what earlier versions saved. That every ledger that's read could have been made by calls, or has an excess or a raised rate that an earlier version could have saved, is tested on all the cases of a small world of two pools. That an overtaken pool's two entries equal those of revising by hand and then posting is tested on generated pools. The tests also compare the ledger with a model in big integers.

@@ -194,11 +194,17 @@ internal fn Pool.amend(edit self, date: Date, totals: Totals) -> List<Entry> fai
   if spent > sold { fail :redeemed_more_than_sold(@month) }
   if owed > sold { fail :owed_more_than_sold(@month) }
 
-  // A few early redemptions can overtake a young pool's estimate, and mustn't set its rate for
-  // good.
-  rate = if date.year_month() == @month { @given_rate() } else { @terms.rate }
   redeemed: Amount = Money.units(Int(spent))
-  amended = Terms { sold: Money.units(Int(sold)), rate, owed_to_state: Money.units(Int(owed)) }
+  as_given = Terms {
+    sold: Money.units(Int(sold)),
+    rate: @given_rate(),
+    owed_to_state: Money.units(Int(owed)),
+  }
+
+  // A few early redemptions, or sales that are posted late, can overtake a pool's estimate, and
+  // mustn't set its rate for good.
+  starts_again = date.year_month() == @month or as_given.fits(redeemed)
+  amended = if starts_again { as_given } else { Terms { ..as_given, rate: @terms.rate } }
   fitted = amended.fitted_to(redeemed)
 
   kind: EntryKind = if fitted.target(@redeemed) < @recognized { :reversal } else { :catch_up }
@@ -394,7 +400,8 @@ pub spec fn Pool.has_amended(self, date: Date, change: Change, earlier: Pool) ->
     and @excess() == 0
     and @given_rate() == earlier.given_rate()
     and @has_rate_due_from(
-      if date.year == @month.year and date.month == @month.month {
+      if (date.year == @month.year and date.month == @month.month)
+          or not @would_have_excess_at(earlier.given_rate()) {
         earlier.given_rate()
       } else {
         earlier.terms.rate
@@ -406,12 +413,12 @@ pub spec fn Pool.has_amended(self, date: Date, change: Change, earlier: Pool) ->
 // has that one.
 pub spec fn Pool.has_rate_due_from(self, start: Rate) -> Bool {
   opaque
-  if Terms { ..@terms, rate: start }.target(@redeemed)
-      > max(@terms.sold - @redeemed - @terms.owed_to_state, 0) {
-    @actual_rate() == @terms.rate
-  } else {
-    @terms.rate == start
-  }
+  if @would_have_excess_at(start) { @actual_rate() == @terms.rate } else { @terms.rate == start }
+}
+
+pub spec fn Pool.would_have_excess_at(self, rate: Rate) -> Bool {
+  Terms { ..@terms, rate }.target(@redeemed)
+    > max(@terms.sold - @redeemed - @terms.owed_to_state, 0)
 }
 
 // Whether this is one of the entries that a day's change gave a pool.

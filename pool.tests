@@ -73,13 +73,20 @@ test "an amendment that moves no revenue is a catch-up, even if the estimate fel
     == [(:catch_up, 0), (:recognition, 0)]
 }
 
-test "an amended pool only starts again from the given rate in its month of issue" {
+test "an amended pool goes back to the given rate in any month, if that leaves no excess" {
   var pool = open_pool(january, usual)
   _ = pool.redeem(day(1), 900)
 
   // These are January 31, February 1 and the next year's January 1.
-  (n, rate): (Int, Rate) = each((31, 0.8), (32, 0.9), (366, 0.9))
-  _ = pool.amend(day(n), Totals { ..amended, sold: 1000_00 })
+  _ = pool.amend(day(each(31, 32, 366)), Totals { ..amended, sold: 1000_00 })
+  expect pool.terms.rate == 0.8 and pool.given_rate() == 0.8
+}
+
+test "a pool that's still overtaken only starts again from the given rate in its month of issue" {
+  var pool = open_pool(january, usual)
+  _ = pool.redeem(day(1), 900)
+  (n, rate): (Int, Rate) = each((31, 0.818182), (32, 0.9), (366, 0.9))
+  _ = pool.amend(day(n), Totals { ..amended, sold: 100_00 })
   expect pool.terms.rate == rate and pool.given_rate() == 0.8
 }
 

@@ -48,10 +48,17 @@ pub fn Terms.target(self, redeemed: Amount) -> Amount {
 internal fn Terms.fitted_to(self, redeemed: Amount) -> Terms {
   proved require redeemed <= @sold and @owed_to_state <= @sold
 
+  if @fits(redeemed) { return self }
+  Terms { ..self, rate: rate_covering(redeemed, @sold) }
+}
+
+// Whether these terms leave no excess once `redeemed` is redeemed.
+internal fn Terms.fits(self, redeemed: Amount) -> Bool {
+  proved require redeemed <= @sold and @owed_to_state <= @sold
+
   // If the expected breakage won't fit in what's left, customers have overtaken the estimate. All
   // of it would be recognized, so some would be the state's or already spent.
-  if @expected_breakage() <= max(@sold - redeemed - @owed_to_state, 0) { return self }
-  Terms { ..self, rate: rate_covering(redeemed, @sold) }
+  @expected_breakage() <= max(@sold - redeemed - @owed_to_state, 0)
 }
 
 // The lowest rate at which `redeemed` is no more than was expected.

@@ -111,6 +111,18 @@ test "after its month, a pool starts from its current rate if the given one woul
   expect json.decode<Ledger>(json.encode(ledger)) == ledger
 }
 
+// README.md gives this limit.
+test "late sales that fall short leave a raised rate as it is, until staff revise it" {
+  var ledger = nothing_sold()
+  _ = ledger.post_lines(jan(31), [line(:sale, 100), line(:redemption, 100)])
+  var enough = copy ledger
+  expect enough.post_lines(feb(1), [line(:sale, 25)]) == restated(feb(1), :catch_up, 25, 25)
+
+  expect ledger.post_lines(feb(1), [line(:sale, 20)]) == restated(feb(1), :catch_up, 0, 0)
+  expect ledger.rate() == 1 and ledger.pools[january].actual_rate() == 0.833334
+  expect ledger.revise(january, feb(1), 0.833334).cumulative == 19.99
+}
+
 test "a pool that an earlier version left at a raised rate keeps it until it's amended" {
   saved = `{"pools":{"2027-01":{"month":"2027-01","terms":{"sold":10000.00,"rate":1.000000,"owed_to_state":0.00},"redeemed":4000.00,"recognized":0.00,"as_of":"2027-02-02","is_closed":false,"raised_from":0.800000}},"last_posted":"2027-02-02"}`
   var ledger = json.decode<Ledger>(saved)

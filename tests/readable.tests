@@ -74,6 +74,10 @@ fn saved_by_any_calls() -> Set<Text> {
         make_call(edit next, call, date) catch _ { continue }
         if next.pools.any((_, pool) => pool.terms.sold > terms.sold) { continue }
         if seen.add(json.encode(next)) { waiting.push(next) }
+        if call is :post_lines(_) {
+          older = with_old_rates(ledger, next)
+          if seen.add(json.encode(older)) { waiting.push(older) }
+        }
       }
     }
   }
@@ -81,6 +85,21 @@ fn saved_by_any_calls() -> Set<Text> {
   // The others were only steps on the way, since `pool_text` always has the full value sold.
   seen.retain(text => text.count(`"sold":2.00`) == 2)
   seen
+}
+
+// Earlier versions kept a raised rate when a pool had a sale after its month. This is what they
+// made of a day that took a ledger from `before` to `after`.
+fn with_old_rates(before: Ledger, after: Ledger) -> Ledger {
+  var text = json.encode(after)
+  for month, pool in after.pools {
+    if pool.terms.rate < before.pools[month].terms.rate and pool.as_of > month.last_day() {
+      lowered = pool_text(month, 0.5, none, 1, 1, pool.as_of, false)
+      kept = pool_text(month, 1, 0.5, 1, 0, pool.as_of, false)
+      text = text.replace(lowered, kept)
+    }
+  }
+
+  json.decode<Ledger>(text)
 }
 
 // Earlier versions kept the rate of an open pool that was wholly redeemed, and so saved an excess.
