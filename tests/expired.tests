@@ -199,15 +199,45 @@ test "a very large pool expires exactly" {
   expect figures_of(expiry.closing) == [sold, half, half, 0, 0] and ledger.rates() == (0.5, 0.5)
 }
 
-test "expiring reverses an excess that was saved" {
-  var ledger = json.decode<Ledger>(
-    `{"pools":{"2027-01":{"month":"2027-01","terms":{"sold":1000.00,"rate":0.800000,"owed_to_state":50.00},"redeemed":820.00,"recognized":150.00,"as_of":"2027-02-02","is_closed":false}},"last_posted":"2027-02-02"}`
-  )
-  expect ledger.pools[january].excess() == 20
+test "a pool that's past its expected total keeps its rate and its revenue" {
+  var ledger = redeemed(Terms { sold: 1_000_000.01, rate: 0.8 }, 800_000.01)
+  expiry = ledger.expire(january, feb(1))
+  expect expiry.entry == entry(feb(1), :catch_up, 0, 200_000) and ledger.rates() == (0.8, 0.8)
+  expect figures_of(expiry.closing) == [1_000_000.01, 800_000.01, 200_000, 0, 0]
+}
 
-  expiry = ledger.post_and_expire(feb(3))
-  expect expiry.entry == entry(feb(3), :reversal, -20, 130) and ledger.pools[january].excess() == 0
-  expect figures_of(expiry.closing) == [1000, 820, 130, 50, 0]
+test "rounding the actual rate up doesn't take back a cent" {
+  var ledger = redeemed(Terms { sold: 3, rate: 0.333333 }, 1)
+  expiry = ledger.expire(january, feb(1))
+  expect expiry.entry == entry(feb(1), :catch_up, 0, 2)
+  expect figures_of(expiry.closing) == [3, 1, 2, 0, 0]
+}
+
+test "a pool with no breakage keeps its rate, however far it was overtaken" {
+  var ledger = redeemed(Terms { sold: 1000, rate: 0.8, owed_to_state: 200 }, 900)
+  expiry = ledger.expire(january, feb(1))
+  expect expiry.entry == entry(feb(1), :catch_up, 0, 0) and ledger.rates() == (0.8, 0.8)
+  expect figures_of(expiry.closing) == [1000, 900, 0, 100, 0]
+}
+
+test "a raised rate that's kept becomes the one that staff gave" {
+  var ledger = redeemed(usual, 960)
+  ledger.redeem(feb(2), 20)
+  expect ledger.rates() == (0.96, 0.8)
+  expect ledger.expire(january, feb(2)).entry == entry(feb(2), :catch_up, 0, 0)
+  expect ledger.rates() == (0.96, 0.96)
+}
+
+test "expiring reverses an excess that was saved" {
+  saved = `{"pools":{"2027-01":{"month":"2027-01","terms":{"sold":1000.00,"rate":0.800000,"owed_to_state":50.00},"redeemed":820.00,"recognized":150.00,"as_of":"2027-02-02","is_closed":false}},"last_posted":"2027-02-02"}`
+  var ledger = json.decode<Ledger>(saved)
+  expect json.encode(ledger) == saved and ledger.pools[january].excess() == 20
+
+  date = feb(each(2, 3))
+  if date == feb(3) { _ = ledger.post_day(date, []) }
+  expiry = ledger.expire(january, date)
+  expect expiry.entry == entry(date, :reversal, -20, 130) and ledger.pools[january].excess() == 0
+  expect figures_of(expiry.closing) == [1000, 820, 130, 50, 0] and ledger.rates() == (0.82, 0.82)
 }
 
 // In the rest, booking all that lapsed would pass the expected breakage. See the question in
@@ -220,13 +250,6 @@ test "a rate that's rounded up leaves a remainder" {
   expect figures_of(expiry.closing) == [100_000, 85_000.01, 12_999.88, 2_000, 0.11]
   expect ledger.rates() == (0.850001, 0.850001)
   expect ledger.pools[january].terms.expected_breakage() == 12_999.90
-}
-
-test "rounding the rate up can make the entry a reversal" {
-  var ledger = redeemed(Terms { sold: 3, rate: 0.333333 }, 1)
-  expiry = ledger.expire(january, feb(1))
-  expect expiry.entry == entry(feb(1), :reversal, -0.01, 1.99)
-  expect figures_of(expiry.closing) == [3, 1, 1.99, 0, 0.01]
 }
 
 test "a pool with no redemptions recognizes nothing, and reports all that lapsed" {
