@@ -96,6 +96,14 @@ pub type Ledger {
         and if now.is_closed and not before.is_closed { @last_posted == now.as_of }
     }
   }
+  // Revenue that fits in what lapsed is ours, so a call that closes a pool takes none of it back,
+  // unless the pool was saved with an excess.
+  claim every method {
+    every month, before in old @pools {
+      @pools.get(month) is some(now)
+        and if now.is_closed and before.excess() == 0 { now.recognized >= before.recognized }
+    }
+  }
 
 // A ledger lasts for years, so its caller has to keep it between runs. Reading one back tests the
 // claims on Ledger and Pool, and fails if they don't hold.

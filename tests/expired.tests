@@ -213,6 +213,24 @@ test "rounding the actual rate up doesn't take back a cent" {
   expect figures_of(expiry.closing) == [3, 1, 2, 0, 0]
 }
 
+// Drawn redemptions would seldom land on the one cent where rounding puts the actual rate above a
+// pool's own, and yet leaves it no excess.
+test "expiring keeps all of a pool's revenue near its expected total" (
+  sold: Amount,
+  rate: Rate,
+  owed: u8,
+) {
+  expected = i128(sold.units) * rate.units / 1_000_000
+  cents = expected + each(-1, 0, 1, 2)
+  if not 0 <= cents <= sold.units { return }
+
+  terms = Terms { sold, rate, owed_to_state: Money.units(sold.units / 1024 * owed) }
+  var ledger = redeemed(terms, Money.units(Int(cents)))
+  before = ledger.pools[january].recognized
+  expiry = ledger.expire(january, feb(1))
+  expect expiry.entry.kind == :catch_up and expiry.closing.recognized >= before
+}
+
 test "a pool with no breakage keeps its rate, however far it was overtaken" {
   var ledger = redeemed(Terms { sold: 1000, rate: 0.8, owed_to_state: 200 }, 900)
   expiry = ledger.expire(january, feb(1))
