@@ -20,12 +20,13 @@
 12. An expiry's one entry is exactly the change in the pool's revenue, and its report shows the revenue after it.
 13. A pool only expires on the last posted day.
 14. After any day that amends a pool, it has the rate that staff gave, unless that would leave an excess.
+15. Expiring never lowers a pool's revenue, unless it has a saved excess.
 
 ## Other rules
 - *Owed* is the state's whole share, paid or not, in a pool and in its closing report. Payments are never posted, and less owed is only for a share that was overstated. The package can't tell the two apart, so it can't refuse a payment.
 - The state's share comes wholly out of the value that's expected to go unredeemed, so expected breakage is `sold × (1 − rate) − owed to the state`, or zero if that's negative.
 - A closed pool's remainder is the value that was neither redeemed, recognized nor owed to the state. The report also gives the expected breakage that was never recognized. Plain closing posts no revenue.
-- An expiry is a revision to the pool's actual rate, rounded up, or to its own rate if nothing was redeemed, and then a closing on the same date. So its entry can be a small reversal just because of that rounding.
+- An expiry is a revision to the pool's actual rate, rounded up, and then a closing on the same date. The revision is to the pool's own rate instead if nothing was redeemed, or if the actual rate is above its own and it has no saved excess.
 - An expired pool is saved like any closed one, so the ledger doesn't show which way it was closed.
 - A catch-up at too low a rate, which would take the state's share or value that's been spent, is refused. The pool's actual rate isn't used in its place.
 - Calls don't take today's date. The caller checks that no date is in the future.

@@ -91,7 +91,7 @@ A call that's refused fails with a `Refusal` that says why. An `Amount` is from 
 
 **After its month, a raised rate goes all the way back or doesn't fall at all.** If late sales still leave a pool past what staff expected, it can stay well above its actual rate, and earn too little until staff revise it. Take a pool at 0.8 that sold and redeemed 100.00, so that its rate is 1. A late sale of 25.00 brings back 0.8, and 25.00 of revenue. One of 20.00 leaves it at 1, with no revenue, until it's revised to its `actual_rate()`.
 
-**Expire a pool once its cards can't be redeemed any more, and close it if they never expire.** Both are final, so choose first: a closed pool can't be expired. What *lapses* is all that was neither redeemed nor owed to the state. An expiring pool takes its actual rate, or keeps its own if nothing was redeemed, and that becomes its `given_rate()`. It gets exactly one entry, even if it's zero, which is a reversal if the expected breakage fell, and otherwise a catch-up. For a pool of 100,000.00 at 0.9, with 2,000.00 owed and 85,000.00 redeemed:
+**Expire a pool once its cards can't be redeemed any more, and close it if they never expire.** Both are final, so choose first: a closed pool can't be expired. What *lapses* is all that was neither redeemed nor owed to the state. An expiring pool takes its actual rate. It keeps its own instead if nothing was redeemed, or if the actual rate is higher and it has no saved excess. Either way, that becomes its `given_rate()`. It gets exactly one entry, even if it's zero, which is a reversal if it was saved with an excess and still has it, and otherwise a catch-up. For a pool of 100,000.00 at 0.9, with 2,000.00 owed and 85,000.00 redeemed:
 
 ```stet
 _ = ledger.post_day(today, [])  // Or today's lines, if it has any.
@@ -131,9 +131,10 @@ These hold for pools of any size, and any sequence of calls on a ledger that's n
 **Closing and expiring**
 - An open pool can be closed as it is, on any date that it takes, unless it was saved with an excess and still has it. Revising that pool to its actual rate lets it close.
 - A closing report adds up to the value sold. It only gives the state less than it's owed if there's no revenue and no remainder.
-- A pool only expires on the last posted day. Any open pool can be expired then, even with an excess, unless its `as_of` is later. It expires whole or not at all, and no other pool changes. It takes its actual rate, if it has one, and is closed.
+- A pool only expires on the last posted day. Any open pool can be expired then, even with an excess, unless its `as_of` is later. It expires whole or not at all, and no other pool changes. It's closed at its actual rate, or at its own if it has no actual rate, or if that's higher and it has no excess.
+- Expiring never lowers a pool's revenue, and is never a reversal, unless the pool has a saved excess.
 - An expiry's entry is exactly the change in the pool's revenue, and its report shows the revenue after that.
-- **An expiry doesn't always book all that lapsed.** It's proved to when the share that was redeemed fits exactly in a six-place rate. If the rate was rounded, the remainder is less than 0.01 + sold ÷ (1,000,000 × rate), which is small unless very little was redeemed. That limit doesn't apply to a pool with no redemptions, which books nothing.
+- **An expiry doesn't always book all that lapsed.** It's proved to when the share that was redeemed fits exactly in a six-place rate, or is above the rate that the pool keeps. If the rate was rounded, the remainder is less than 0.01 + sold ÷ (1,000,000 × rate), which is small unless very little was redeemed. That limit doesn't apply to a pool with no redemptions, which books nothing.
 - A pool is open from the first day of its month until it's closed. After that it never changes.
 
 **Dates, refusals and saving**

@@ -515,10 +515,11 @@ pub fn Ledger.close(edit self, month: YearMonth, date: Date) -> Closing fails Re
   found.close(date)
 }
 
-// Closes a pool whose cards have expired, after one entry that brings it to its actual rate, if it
-// has one. That books what lapsed, but never more than the pool's target. So if the rate had to be
-// rounded, or nothing was redeemed, the report can still have a remainder. The date has to be the
-// last posted day, so post the cards' last day first, even if it has no lines.
+// Closes a pool whose cards have expired, after one entry that brings it to its actual rate. It
+// keeps its own if it has no actual rate, or if that's higher and it has no excess. That books what
+// lapsed, but never more than the pool's target. So if the rate had to be rounded, or nothing was
+// redeemed, the report can still have a remainder. The date has to be the last posted day, so post
+// the cards' last day first, even if it has no lines.
 pub fn Ledger.expire(edit self, month: YearMonth, date: Date) -> Expiry fails Refusal {
   claim succeeds == ((old self).accepts(month, date) and old @last_posted == date)
   claim if fails reason {

@@ -270,10 +270,14 @@ internal fn Pool.expire(edit self, date: Date) -> Expiry fails Refusal {
   claim if succeeds { result.closing.reports(self, self) }
   claim if succeeds { result.closing.leaves_only_rounding_at(@terms.rate) }
 
+  // With no excess, all of the revenue is ours, and a higher rate could only take some back.
+  actual = @actual_rate() else @terms.rate
+  rate = if @excess() > 0 { actual } else { min(actual, @terms.rate) }
+
   // Only the date or a closed pool can refuse this revision. It leaves no excess, so the closing
   // can't be refused after it.
-  entry = @revise(date, @actual_rate() else @terms.rate)
-  if @redeemed > 0 {
+  entry = @revise(date, rate)
+  if @redeemed > 0 and rate == actual {
     proof terms.target_nears_what_is_left(@terms, @redeemed)
   }
 
@@ -510,11 +514,21 @@ pub spec fn Entry.records_revision(self, before: Pool, after: Pool, rate: Rate) 
     }
 }
 
-// Whether this entry posts exactly the change in the revenue of a pool that took its actual rate,
-// or kept its own if it had none, and was then closed.
+// The rate that this pool would expire at. That's its actual rate, unless it has none, or that's
+// above its own and it has no excess.
+pub spec fn Pool.expiry_rate(self) -> Rate {
+  if @actual_rate() is some(actual) and (actual <= @terms.rate or @excess() > 0) {
+    actual
+  } else {
+    @terms.rate
+  }
+}
+
+// Whether this entry posts exactly the change in the revenue of a pool that took its expiry rate,
+// and was then closed. It's a reversal exactly when there was an excess.
 pub spec fn Entry.records_expiry(self, before: Pool, after: Pool) -> Bool {
   after.is_closed
-    and after.terms == Terms { ..before.terms, rate: before.actual_rate() else before.terms.rate }
+    and after.terms == Terms { ..before.terms, rate: before.expiry_rate() }
     and after.given_rate() == after.terms.rate
     and after.redeemed == before.redeemed
     and @pool == before.month
@@ -522,6 +536,7 @@ pub spec fn Entry.records_expiry(self, before: Pool, after: Pool) -> Bool {
     and @amount == after.recognized - before.recognized
     and @cumulative == after.recognized
     and @excess == 0
+    and (@kind == :reversal) == (before.excess() > 0)
     and if after.terms.exact_breakage() < before.terms.exact_breakage() {
       @kind == :reversal and @amount <= 0
     } else {
@@ -529,12 +544,12 @@ pub spec fn Entry.records_expiry(self, before: Pool, after: Pool) -> Bool {
     }
 }
 
-// Whether this report has no remainder, if `rate` is exactly the share that was redeemed, and
+// Whether this report has no remainder, if `rate` is no more than the share that was redeemed, and
 // otherwise has less than a cent plus sold ÷ (1,000,000 × rate). That doesn't limit a pool with no
 // redemptions.
 pub spec fn Closing.leaves_only_rounding_at(self, rate: Rate) -> Bool {
   opaque
-  if @redeemed.units * 1_000_000 == @sold.units * rate.units {
+  if @redeemed.units * 1_000_000 >= @sold.units * rate.units {
     @remainder == 0
   } else {
     @redeemed == 0 or (@remainder.units - 1) * rate.units < @sold.units

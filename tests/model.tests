@@ -270,7 +270,11 @@ fn expire(edit ledger: Ledger, edit model: Model, month: YearMonth, date: Date) 
   }
 
   before = model.breakage()
-  if model.redeemed > 0 { model.rate = model.actual_rate() }
+  if model.redeemed > 0 {
+    keeps_own = model.actual_rate() > model.rate and model.posted <= model.unspoken_for()
+    if not keeps_own { model.rate = model.actual_rate() }
+  }
+
   model.given_rate = model.rate
   model.is_closed = true
 
@@ -282,7 +286,7 @@ fn expire(edit ledger: Ledger, edit model: Model, month: YearMonth, date: Date) 
   expect expiry.closing.remainder.units == model.unspoken_for() - model.posted
 
   // All that lapsed is booked, unless the rate had to be rounded or nothing was redeemed.
-  if i128(model.redeemed) * 1_000_000 == i128(model.sold) * model.rate {
+  if i128(model.redeemed) * 1_000_000 >= i128(model.sold) * model.rate {
     expect model.posted == model.unspoken_for()
   }
 }
