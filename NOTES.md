@@ -31,6 +31,7 @@
 - A catch-up at too low a rate, which would take the state's share or value that's been spent, is refused. The pool's actual rate isn't used in its place.
 - Calls don't take today's date. The caller checks that no date is in the future.
 - Any line for a closed pool refuses the whole day, even if it's for zero.
+- No line undoes a redemption, since revenue may only fall for a lowered estimate. A mistyped one is corrected from the ledger that was saved before its day, as README.md says.
 - Saved ledgers aren't edited by hand, so they have no checksum.
 - The owner has decided that it's enough to check a raised rate only in part when a ledger is read. The totals that raised it aren't saved, so a hand edit of `raised_from` or the rate can get past, if the pool's other figures and dates agree with it.
 - A rate of zero isn't allowed, since all of a pool's breakage would be due before anything had been redeemed.

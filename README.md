@@ -81,7 +81,14 @@ A revision or a closing can be dated on or after the last posted day, but not be
 
 A call that's refused fails with a `Refusal` that says why. An `Amount` is from 0 to 92,233,720,368,547,758.07, and a `Rate` is above 0 and at most 1, with six decimal places. Read them from text with `read_amount` and `read_rate`, which return none for anything else. To keep a ledger between runs, use `json.encode(ledger)` and `json.decode<Ledger>(text)`.
 
-**Check that no date is in the future before you pass it.** The package doesn't know today's date, and no call can undo one that's mistyped. A day that's posted as 2072 blocks every day, revision, closing and expiry before then, for every pool. A revision with that date blocks its pool, and every day that names it, and a closing keeps its date for good. The only way back is an earlier saved ledger.
+**Check that no date is in the future before you pass it.** The package doesn't know today's date, and no call can undo one that's mistyped. A day that's posted as 2072 blocks every day, revision, closing and expiry before then, for every pool. A revision with that date blocks its pool, and every day that names it, and a closing keeps its date for good. The only way back is an earlier saved ledger, as for a mistyped redemption.
+
+**Check each redemption before you post it, since no call undoes one.** There's no line for that, because revenue may only fall for a lowered estimate. Take a pool of 1,000.00 at 0.8, with 50.00 owed and 400.00 redeemed. If a redemption of 50.00 is typed as 500.00, it has 50.00 recognized, where 84.37 is right. Don't offset that with a sale, which leaves both totals wrong. The only way back is to:
+1. Take the ledger that was saved before that day.
+2. Repeat every call since, in order and for every pool, with the redemption corrected.
+3. Replace the entries and reports that those calls gave with the new ones. Booking both would count revenue twice.
+
+So keep each day's saved ledger, and a record of the calls that were made.
 
 **Never post a payment to the state.** What's owed is the state's whole share, paid or not, and `:less_owed` is only for a share that was overstated. The package can't tell a payment from such a correction, so it would turn the state's money into revenue. Take a pool of 1,000.00, with 50.00 owed and 400.00 redeemed. If paying the 50.00 is posted as `:less_owed`, expiring the pool recognizes 600.00, though only 550.00 is ours. Keep payments in your own books, and take them off a closing's or an expiry's `owed_to_state` to find what's left to pay.
 

@@ -141,7 +141,7 @@ pub fn Ledger.register(edit self, month: YearMonth, terms: Terms) fails Refusal 
 // Posts a day that only has redemptions, and returns a recognition for each pool that they name, in
 // the order that they first name it. A pool that they'd leave with an excess is first revised to
 // the actual rate that it will have, and that reversal comes just before its recognition. Each day
-// has to be later than the last, so none is counted twice.
+// has to be later than the last, so none is counted twice. No call undoes a redemption.
 pub fn Ledger.post_day(edit self, date: Date, redemptions: [Redemption]) -> List<Entry>
     fails Refusal {
   claim if fails { identical(self, old self) }

@@ -5,9 +5,9 @@ import time { YearMonth }
 import ./terms { Amount }
 
 pub type LineKind =
-  | redemption
-  | sale       // Adds to the value sold. A reload is a sale in its card's pool.
-  | refund     // Takes from the value sold, and isn't a redemption.
+  | redemption  // No line undoes one. README.md gives the way back from one that's mistyped.
+  | sale  // Adds to the value sold. A reload is a sale in its card's pool.
+  | refund  // Takes from the value sold, and isn't a redemption.
   | more_owed  // Adds to what's owed to the state, which is its whole share, paid or not.
   | less_owed  // Only corrects a share that was overstated. Payments to the state are never posted.
 

@@ -27,6 +27,21 @@ test "a saved ledger carries on where it left off" {
     == 90
 }
 
+// README.md gives this as the only way back.
+test "a mistyped redemption is corrected by repeating the calls from an earlier saved ledger" {
+  var mistyped = json.decode<Ledger>(saved)
+  _ = mistyped.post_day(second_day, [Redemption { pool: january, amount: 500 }])
+  expect mistyped.pools[january].recognized == 50
+
+  corrected = [Redemption { pool: january, amount: 50 }]
+  expect mistyped.post_day(second_day, corrected) fails :day_not_after(second_day)
+  expect mistyped.revise(january, second_day, 0.8) fails :rate_too_low(january, 0.9)
+
+  var restored = json.decode<Ledger>(saved)
+  expect restored.post_day(second_day, corrected).map(entry => entry.amount) == [9.37]
+  expect restored.pools[january].recognized == 84.37
+}
+
 // The same pool, had it redeemed 820 that day.
 const saved_raised = `{"pools":{"2027-01":{"month":"2027-01","terms":{"sold":1000.00,"rate":0.820000,"owed_to_state":50.00},"redeemed":820.00,"recognized":130.00,"as_of":"2027-01-04","is_closed":false,"raised_from":0.800000}},"last_posted":"2027-01-04"}`
 
