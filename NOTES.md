@@ -1,9 +1,7 @@
 # Notes
 
 ## Open questions
-- May expiring a pool recognize more than its expected breakage? It's meant to book all that lapsed, but in two cases that would break rules 1 and 3, and SPEC.md. We keep the rules: the pool still expires, its revenue goes to its target, and the report gives the rest as its remainder, to book by hand. To book it all, those rules would need an exception for expired pools.
-  - **The actual rate needs more than six places, as most real ones will,** so it's rounded up. Of 100,000.00 with 2,000.00 owed and 85,000.01 redeemed, 12,999.99 lapses. But at 0.850001 the expected breakage is 12,999.90 and the target is 12,999.88, which leaves 0.11.
-  - **Nothing was redeemed,** so the target is zero. Of 1,000.00 at 0.8 with 50.00 owed, 950.00 lapses, the expected breakage is 150.00, and all 950.00 is left.
+None.
 
 ## Rules that must always hold
 1. We never recognize more than a pool's expected breakage.
@@ -27,6 +25,7 @@
 - The state's share comes wholly out of the value that's expected to go unredeemed, so expected breakage is `sold × (1 − rate) − owed to the state`, or zero if that's negative.
 - A closed pool's remainder is the value that was neither redeemed, recognized nor owed to the state. The report also gives the expected breakage that was never recognized. Plain closing posts no revenue.
 - An expiry is a revision to the pool's actual rate, rounded up, and then a closing on the same date. The revision is to the pool's own rate instead if nothing was redeemed, or if the actual rate is above its own and it has no saved excess.
+- The owner has decided that an expiry may not recognize more than the expected breakage, so rules 1 and 3 get no exception. If the actual rate was rounded up, or nothing was redeemed, the report gives the rest of what lapsed as its remainder, which is booked by hand.
 - An expired pool is saved like any closed one, so the ledger doesn't show which way it was closed.
 - A catch-up at too low a rate, which would take the state's share or value that's been spent, is refused. The pool's actual rate isn't used in its place.
 - Calls don't take today's date. The caller checks that no date is in the future.

@@ -108,7 +108,7 @@ Console.print("recognized {expiry.closing.recognized}")  // recognized 13000.00
 Console.print("remainder {expiry.closing.remainder}")  // remainder 0.00
 ```
 
-**Check an expiry's `remainder`, since it may still need booking by hand.** Revenue never passes its target, even when a pool expires, and in two cases that can be less than what lapsed. NOTES.md asks the owner about them.
+**Check an expiry's `remainder`, and book it by hand.** Revenue never passes its target, even when a pool expires, and in two cases that can be less than what lapsed.
 - The actual rate is rounded up to six places, as most are. Had that pool redeemed 85,000.01, it would have 0.11 left. This grows with the pool, and is larger if very little of it was redeemed.
 - If nothing was redeemed, nothing is recognized, and all that lapsed is left.
 

@@ -258,8 +258,8 @@ test "expiring reverses an excess that was saved" {
   expect figures_of(expiry.closing) == [1000, 820, 130, 50, 0] and ledger.rates() == (0.82, 0.82)
 }
 
-// In the rest, booking all that lapsed would pass the expected breakage. See the question in
-// NOTES.md.
+// In the rest, booking all that lapsed would pass the expected breakage. The remainder is booked
+// by hand.
 
 test "a rate that's rounded up leaves a remainder" {
   var ledger = redeemed(Terms { sold: 100_000, rate: 0.9, owed_to_state: 2_000 }, 85_000.01)
