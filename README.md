@@ -77,7 +77,7 @@ fn main() {
 | `expire(month, date)` | For cards that have expired, once that day is posted. Books what lapsed and closes the pool. It returns an `Expiry`, with that `entry` and the `closing` report. |
 | `pools[month]` | A pool's `terms`, `redeemed`, `recognized`, `excess()`, `actual_rate()` and `given_rate()`, which is the rate that staff last gave by registering, revising or expiring. This panics for a month that isn't registered, where `pools.get(month)` returns none. |
 
-A revision or a closing can be dated on or after the last posted day, but not before it, since those days may have been reported. **An expiry has to be dated on the last posted day,** so that it counts all that customers spent. Post that day first, even if it has no lines.
+A revision or a closing can be dated on or after the last posted day, but not before it, since those days may have been reported. **An expiry has to be dated on the last posted day,** so that it counts that day's redemptions. Post that day first, even if it has no lines. If some of the pool's lines are still to arrive, wait and expire it on the day that posts them, since an expired pool takes no more.
 
 A call that's refused fails with a `Refusal` that says why. An `Amount` is from 0 to 92,233,720,368,547,758.07, and a `Rate` is above 0 and at most 1, with six decimal places. Read them from text with `read_amount` and `read_rate`, which return none for anything else. To keep a ledger between runs, use `json.encode(ledger)` and `json.decode<Ledger>(text)`.
 
@@ -130,9 +130,9 @@ These hold for pools of any size, and any sequence of calls on a ledger that's n
 - Each line is counted once, in its own pool, and nothing else changes the value sold or owed. A day can't be posted twice.
 - A day gives one recognition for each pool that it names, in the order first named, and changes no other pool.
 - If a day amends a pool or changes its rate, one other entry comes just before the recognition. It brings the earlier redemptions to their target at the new totals and rate. For an amended pool it's a catch-up unless it's negative, and for any other it's a reversal.
-- A pool that a day names keeps its rate, unless that would leave an excess. Then it takes its actual rate after that day, rounded up.
-- A pool that's amended in any month first goes back to the rate that staff gave, if that leaves no excess. So if it has redeemed no more than staff expected, it has all the revenue that their rate gives it.
-- A pool that's amended in its month of issue always starts from that rate. It ends with the same rate and revenue as if it had been registered with that rate and its new totals, and had all its redemptions that day.
+- A pool that's amended in any month goes back to the rate that staff gave, if that leaves no excess. So if it has redeemed no more than staff expected, it has all the revenue that their rate gives it.
+- Any other pool that a day names keeps the rate that it starts from, unless that would leave an excess. Then it takes its actual rate after that day, rounded up.
+- It starts from its current rate, unless it's amended in its month of issue, when it starts from the rate that staff gave. Then it ends with the same rate and revenue as if it had been registered with that rate and its new totals, and had all its redemptions that day.
 - Only registering, revising and expiring set the rate that staff gave.
 
 **Closing and expiring**
@@ -146,7 +146,7 @@ These hold for pools of any size, and any sequence of calls on a ledger that's n
 
 **Dates, refusals and saving**
 - Each entry has the call's date, and its pool's cumulative amount. A pool's `as_of` is the date of its latest entry or closing, or else the first day of its month.
-- No entry or closing is dated before a day that was already posted. A call that's refused as backdated names the earliest date that the pool would take.
+- No entry or closing is dated before a day that was already posted. A call that's refused as backdated names the earliest date that the pool would take, though an expiry may still have to wait for that day to be posted.
 - Valid calls are accepted. A call that's refused changes nothing, and its reason is true, including the pool, date or amount that it names.
 - A ledger that's saved as JSON reads back equal.
 - The package's calls never overflow or panic. Your own code still panics if it makes an `Amount` or a `Rate` that's out of range, or asks for `pools[month]` of a month that isn't registered.
