@@ -1,23 +1,16 @@
-const january = YearMonth { year: 2027, month: 1 }
-const february = YearMonth { year: 2027, month: 2 }
-const march = YearMonth { year: 2027, month: 3 }
-
-fn day(n: Int) -> Date {
-  february.first_day().plus_days(n - 1) else panic("that's a date")
+import ./tests/helpers {
+  feb, february, jan, january, largest, march, redemption, registered, usual,
 }
-
-fn line(month: YearMonth, amount: Amount) -> Redemption { Redemption { pool: month, amount } }
 
 // January expects 150 of breakage and February 200.
 fn two_pools() -> Ledger {
-  var ledger = Ledger.new()
-  ledger.register(january, Terms { sold: 1000, rate: 0.8, owed_to_state: 50 })
+  var ledger = registered(usual)
   ledger.register(february, Terms { sold: 2000, rate: 0.9 })
   ledger
 }
 
-// An earlier version let January redeem 900 on day 1, and saved it with an excess of 100.
-fn saved_with_excess() -> Ledger {
+// An earlier version let January redeem 900 on February 1, and saved it with an excess of 100.
+fn with_excess_of_100() -> Ledger {
   json.decode<Ledger>(
     `{"pools":{"2027-01":{"month":"2027-01","terms":{"sold":1000.00,"rate":0.800000,"owed_to_state":50.00},"redeemed":900.00,"recognized":150.00,"as_of":"2027-02-01","is_closed":false}},"last_posted":"2027-02-01"}`
   )
@@ -25,19 +18,24 @@ fn saved_with_excess() -> Ledger {
 
 test "a day gives one entry for each pool that it names" {
   var ledger = two_pools()
-  expect ledger.post_day(day(1), [line(february, 40), line(january, 400), line(february, 50)]) == [
-    Entry { pool: february, date: day(1), kind: :recognition, amount: 10, cumulative: 10 },
-    Entry { pool: january, date: day(1), kind: :recognition, amount: 75, cumulative: 75 },
-  ]
-  expect ledger.post_day(day(2), []) == []
+  expect ledger.post_day(feb(1), [
+    redemption(february, 40),
+    redemption(january, 400),
+    redemption(february, 50),
+  ])
+    == [
+      Entry { pool: february, date: feb(1), kind: :recognition, amount: 10, cumulative: 10 },
+      Entry { pool: january, date: feb(1), kind: :recognition, amount: 75, cumulative: 75 },
+    ]
+  expect ledger.post_day(feb(2), []) == []
   expect ledger.pools[february].redeemed == 90
 }
 
 test "a day dates the pools that it names, and no others" {
   var ledger = two_pools()
-  _ = ledger.post_day(day(5), [line(january, 0)])
-  expect ledger.pools[january].as_of == day(5) and not ledger.pools[january].is_closed
-  expect ledger.pools[february].as_of == day(1) and not ledger.pools[february].is_closed
+  _ = ledger.post_day(feb(5), [redemption(january, 0)])
+  expect ledger.pools[january].as_of == feb(5) and not ledger.pools[january].is_closed
+  expect ledger.pools[february].as_of == feb(1) and not ledger.pools[february].is_closed
 }
 
 test "a month is registered once" {
@@ -48,83 +46,86 @@ test "a month is registered once" {
 
 test "a day can't be posted twice, or after a later one" {
   var ledger = two_pools()
-  _ = ledger.post_day(day(2), [line(january, 400)])
-  expect ledger.post_day(day(each(1, 2)), [line(february, 400)]) fails :day_not_after(day(2))
+  _ = ledger.post_day(feb(2), [redemption(january, 400)])
+  expect ledger.post_day(feb(each(1, 2)), [redemption(february, 400)]) fails :day_not_after(feb(2))
 }
 
 test "one bad line leaves the whole day unposted" {
   var ledger = two_pools()
-  good = line(january, 400)
-  most = line(february, Money.units(Int.max_value()))
-  expect ledger.post_day(day(1), [good, line(march, 1)]) fails :unknown_pool(march)
-  expect ledger.post_day(day(0), [good, line(february, 1)]) fails :backdated(february, day(1))
-  expect ledger.post_day(day(1), [
+  good = redemption(january, 400)
+  most = redemption(february, largest)
+  expect ledger.post_day(feb(1), [good, redemption(march, 1)]) fails :unknown_pool(march)
+  expect ledger.post_day(jan(31), [good, redemption(february, 1)]) fails :backdated(
+    february,
+    feb(1),
+  )
+  expect ledger.post_day(feb(1), [
     good,
-    line(february, 2000),
-    line(february, 0.01),
+    redemption(february, 2000),
+    redemption(february, 0.01),
   ]) fails :redeemed_more_than_sold(february)
-  expect ledger.post_day(day(1), [good, most, most]) fails :redeemed_more_than_sold(february)
+  expect ledger.post_day(feb(1), [good, most, most]) fails :redeemed_more_than_sold(february)
   expect ledger == two_pools()
-  expect ledger.post_day(day(1), [good])[0].amount == 75
+  expect ledger.post_day(feb(1), [good])[0].amount == 75
 }
 
 test "a lower rate posts a catch-up, and later days use it" {
   var ledger = two_pools()
-  _ = ledger.post_day(day(1), [line(january, 400)])
-  expect ledger.revise(january, day(1), 0.5)
-    == Entry { pool: january, date: day(1), kind: :catch_up, amount: 285, cumulative: 360 }
-  expect ledger.post_day(day(2), [line(january, 100)])[0].amount == 90
+  _ = ledger.post_day(feb(1), [redemption(january, 400)])
+  expect ledger.revise(january, feb(1), 0.5)
+    == Entry { pool: january, date: feb(1), kind: :catch_up, amount: 285, cumulative: 360 }
+  expect ledger.post_day(feb(2), [redemption(january, 100)])[0].amount == 90
   expect ledger.pools[february] == two_pools().pools[february]
 }
 
 test "a higher rate posts a reversal" {
   var ledger = two_pools()
-  _ = ledger.post_day(day(1), [line(january, 400)])
-  expect ledger.revise(january, day(2), 0.9)
-    == Entry { pool: january, date: day(2), kind: :reversal, amount: -52.78, cumulative: 22.22 }
+  _ = ledger.post_day(feb(1), [redemption(january, 400)])
+  expect ledger.revise(january, feb(2), 0.9)
+    == Entry { pool: january, date: feb(2), kind: :reversal, amount: -52.78, cumulative: 22.22 }
 
   // The state is now owed more than is expected to go unredeemed.
-  expect ledger.revise(january, day(3), 0.96).cumulative == 0
+  expect ledger.revise(january, feb(3), 0.96).cumulative == 0
 }
 
 test "a revision that moves no revenue still gives an entry" {
   var ledger = two_pools()
   (rate, kind): (Rate, EntryKind) = each((0.7, :catch_up), (0.8, :catch_up), (0.9, :reversal))
-  entry = ledger.revise(january, day(1), rate)
+  entry = ledger.revise(january, feb(1), rate)
   expect entry.kind == kind and entry.amount == 0
 }
 
 test "a catch-up never takes the state's share, or value that's been spent" {
   var ledger = two_pools()
-  _ = ledger.post_day(day(1), [line(january, 400)])
+  _ = ledger.post_day(feb(1), [redemption(january, 400)])
 
   // 600 is left on the cards, and 50 of that is the state's.
-  expect ledger.revise(january, day(2), each(0.39999, 0.35, 0.08)) fails :rate_too_low(january, 0.4)
+  expect ledger.revise(january, feb(2), each(0.39999, 0.35, 0.08)) fails :rate_too_low(january, 0.4)
   expect ledger.pools[january].recognized == 75 and ledger.pools[january].terms.rate == 0.8
-  expect ledger.revise(january, day(2), each(0.4, 0.399999)).cumulative == 550
+  expect ledger.revise(january, feb(2), each(0.4, 0.399999)).cumulative == 550
 }
 
 test "a revision can keep an excess or reverse part of it, but can't add to it" {
-  var ledger = saved_with_excess()
+  var ledger = with_excess_of_100()
   expect ledger.pools[january].excess() == 100
-  expect ledger.revise(january, day(2), 0.79) fails :rate_too_low(january, 0.9)
-  expect ledger.revise(january, day(2), 0.8).excess == 100
-  expect ledger.revise(january, day(2), 0.85).excess == 50
+  expect ledger.revise(january, feb(2), 0.79) fails :rate_too_low(january, 0.9)
+  expect ledger.revise(january, feb(2), 0.8).excess == 100
+  expect ledger.revise(january, feb(2), 0.85).excess == 50
 }
 
 test "a revision needs a pool, and can't be backdated" {
   var ledger = two_pools()
-  _ = ledger.post_day(day(2), [line(january, 400)])
-  expect ledger.revise(march, day(2), 0.5) fails :unknown_pool(march)
-  expect ledger.revise(january, day(1), 0.5) fails :backdated(january, day(2))
+  _ = ledger.post_day(feb(2), [redemption(january, 400)])
+  expect ledger.revise(march, feb(2), 0.5) fails :unknown_pool(march)
+  expect ledger.revise(january, feb(1), 0.5) fails :backdated(january, feb(2))
 }
 
 test "closing reports the remainder, and recognizes none of it" {
   var ledger = two_pools()
-  _ = ledger.post_day(day(1), [line(january, 720)])
-  expect ledger.close(january, day(9)) == Closing {
+  _ = ledger.post_day(feb(1), [redemption(january, 720)])
+  expect ledger.close(january, feb(9)) == Closing {
     pool: january,
-    date: day(9),
+    date: feb(9),
     sold: 1000,
     redeemed: 720,
     recognized: 135,
@@ -136,9 +137,9 @@ test "closing reports the remainder, and recognizes none of it" {
 
 test "a closing needs a pool, and can't be backdated" {
   var ledger = two_pools()
-  _ = ledger.post_day(day(2), [line(january, 400)])
-  expect ledger.close(march, day(2)) fails :unknown_pool(march)
-  expect ledger.close(january, day(1)) fails :backdated(january, day(2))
+  _ = ledger.post_day(feb(2), [redemption(january, 400)])
+  expect ledger.close(march, feb(2)) fails :unknown_pool(march)
+  expect ledger.close(january, feb(1)) fails :backdated(january, feb(2))
 }
 
 test "neither a revision nor a closing can be dated before the last posted day" {
@@ -146,11 +147,11 @@ test "neither a revision nor a closing can be dated before the last posted day" 
   august_30 = Date { ..august_31, day: 30 }
   september_10 = Date { year: 2027, month: 9, day: 10 }
   var ledger = two_pools()
-  _ = ledger.post_day(day(1), [line(january, 400)])
+  _ = ledger.post_day(feb(1), [redemption(january, 400)])
   _ = ledger.post_day(august_31, [])
 
   before = copy ledger
-  expect ledger.revise(january, day(28), 0.75) fails :backdated(january, august_31)
+  expect ledger.revise(january, feb(28), 0.75) fails :backdated(january, august_31)
   expect ledger.close(january, august_30) fails :backdated(january, august_31)
   expect ledger == before
 
@@ -171,49 +172,49 @@ test "neither a revision nor a closing can be dated before the last posted day" 
 
 test "an unregistered or closed pool is refused as such, whatever the date" {
   var ledger = two_pools()
-  _ = ledger.close(january, day(1))
-  _ = ledger.post_day(day(9), [])
-  expect ledger.revise(march, day(2), 0.5) fails :unknown_pool(march)
-  expect ledger.close(march, day(2)) fails :unknown_pool(march)
-  expect ledger.revise(january, day(2), 0.5) fails :closed(january)
-  expect ledger.close(january, day(2)) fails :closed(january)
+  _ = ledger.close(january, feb(1))
+  _ = ledger.post_day(feb(9), [])
+  expect ledger.revise(march, feb(2), 0.5) fails :unknown_pool(march)
+  expect ledger.close(march, feb(2)) fails :unknown_pool(march)
+  expect ledger.revise(january, feb(2), 0.5) fails :closed(january)
+  expect ledger.close(january, feb(2)) fails :closed(january)
 }
 
 test "an earlier month can be registered, but takes nothing before the last posted day" {
   var ledger = Ledger.new()
-  _ = ledger.post_day(day(9), [])
+  _ = ledger.post_day(feb(9), [])
   ledger.register(january, Terms { sold: 1000, rate: 0.8 })
-  expect ledger.revise(january, day(8), 0.5) fails :backdated(january, day(9))
-  expect ledger.close(january, day(8)) fails :backdated(january, day(9))
-  expect ledger.revise(january, day(9), 0.5).date == day(9)
+  expect ledger.revise(january, feb(8), 0.5) fails :backdated(january, feb(9))
+  expect ledger.close(january, feb(8)) fails :backdated(january, feb(9))
+  expect ledger.revise(january, feb(9), 0.5).date == feb(9)
 }
 
 test "a closed pool takes nothing more" {
   var ledger = two_pools()
-  _ = ledger.close(january, day(1))
-  expect ledger.post_day(day(2), [line(january, 1)]) fails :closed(january)
-  expect ledger.revise(january, day(2), 0.5) fails :closed(january)
-  expect ledger.close(january, day(2)) fails :closed(january)
+  _ = ledger.close(january, feb(1))
+  expect ledger.post_day(feb(2), [redemption(january, 1)]) fails :closed(january)
+  expect ledger.revise(january, feb(2), 0.5) fails :closed(january)
+  expect ledger.close(january, feb(2)) fails :closed(january)
   expect ledger.register(january, Terms { sold: 5, rate: 0.5 }) fails :already_registered(january)
-  expect ledger.post_day(day(2), [line(february, 90)])[0].amount == 10
+  expect ledger.post_day(feb(2), [redemption(february, 90)])[0].amount == 10
 }
 
 test "a pool that outran its estimate closes only once the excess is reversed" {
-  var ledger = saved_with_excess()
+  var ledger = with_excess_of_100()
   expect ledger.pools[january].recognized == 150 and ledger.pools[january].excess() == 100
-  expect ledger.close(january, day(2)) fails :overrecognized(january, 100)
+  expect ledger.close(january, feb(2)) fails :overrecognized(january, 100)
 
   expect ledger.pools[january].actual_rate() == 0.9
-  reversal = ledger.revise(january, day(2), 0.9)
+  reversal = ledger.revise(january, feb(2), 0.9)
   expect reversal.amount == -100 and reversal.excess == 0
-  closing = ledger.close(january, day(2))
+  closing = ledger.close(january, feb(2))
   expect closing.recognized == 50 and closing.owed_to_state == 50 and closing.remainder == 0
 }
 
 test "if less is left than the state was owed, it gets all of that" {
   var ledger = two_pools()
-  _ = ledger.post_day(day(1), [line(january, 980)])
-  closing = ledger.close(january, day(2))
+  _ = ledger.post_day(feb(1), [redemption(january, 980)])
+  closing = ledger.close(january, feb(2))
   expect closing.recognized == 0 and closing.owed_to_state == 20 and closing.remainder == 0
 }
 

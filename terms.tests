@@ -1,4 +1,4 @@
-const usual = Terms { sold: 1000, rate: 0.8, owed_to_state: 50 }
+import ./tests/helpers { usual }
 
 test "the target keeps step with redemptions, up to the expected breakage" {
   expect usual.expected_breakage() == 150

@@ -1,27 +1,15 @@
 // A day can have sales, refunds and changes in what's owed to the state, which amend their pools.
 
 import json
-import time { Date, YearMonth }
+import time { Date }
 
-import breakage {
-  Amount, Closing, Entry, EntryKind, Ledger, Line, LineKind, Money, Rate, Redemption, Terms,
+import breakage { Amount, Closing, Entry, EntryKind, Ledger, Line, LineKind, Money, Rate, Terms }
+import ./helpers {
+  entry, feb, february, jan, january, largest, line, march, redeemed, redemption, refusal_of,
+  registered, saved_with_excess, usual,
 }
 
-const january = YearMonth { year: 2027, month: 1 }
-const february = YearMonth { year: 2027, month: 2 }
-const largest: Amount = 92_233_720_368_547_758.07
-
-fn jan(day: Int) -> Date { Date.of(2027, 1, day) else panic("that's a date") }
-
-fn feb(day: Int) -> Date { Date.of(2027, 2, day) else panic("that's a date") }
-
-// One of January's lines.
-fn line(kind: LineKind, amount: Amount) -> Line { Line { pool: january, kind, amount } }
-
-// One of January's entries, with no excess.
-fn entry(date: Date, kind: EntryKind, amount: Money, cumulative: Amount) -> Entry {
-  Entry { pool: january, date, kind, amount, cumulative }
-}
+const nothing_sold = Terms { sold: 0, rate: 0.8 }
 
 // January's entries for a day that amends it, and has no redemptions.
 fn restated(date: Date, kind: EntryKind, amount: Money, cumulative: Amount) -> List<Entry> {
@@ -30,22 +18,8 @@ fn restated(date: Date, kind: EntryKind, amount: Money, cumulative: Amount) -> L
 
 fn Ledger.rate(self) -> Rate { @pools[january].terms.rate }
 
-fn nothing_sold() -> Ledger {
-  var ledger = Ledger.new()
-  ledger.register(january, Terms { sold: 0, rate: 0.8 })
-  ledger
-}
-
-// January has recognized 75.
-fn partly_redeemed() -> Ledger {
-  var ledger = Ledger.new()
-  ledger.register(january, Terms { sold: 1000, rate: 0.8, owed_to_state: 50 })
-  _ = ledger.post_day(feb(1), [Redemption { pool: january, amount: 400 }])
-  ledger
-}
-
 test "a month is fed in daily, and only each day's totals count" {
-  var ledger = nothing_sold()
+  var ledger = registered(nothing_sold)
   expect ledger.post_lines(jan(4), [line(:redemption, 100), line(:sale, 600), line(:more_owed, 30)])
     == [entry(jan(4), :catch_up, 0, 0), entry(jan(4), :recognition, 18.75, 18.75)]
 
@@ -56,7 +30,7 @@ test "a month is fed in daily, and only each day's totals count" {
 }
 
 test "early redemptions don't set a young pool's rate for good" {
-  var first = nothing_sold()
+  var first = registered(nothing_sold)
   expect first.post_lines(jan(1), [line(:sale, 100), line(:redemption, 95)])
     == [entry(jan(1), :catch_up, 0, 0), entry(jan(1), :recognition, 5, 5)]
   expect first.rate() == 0.95 and first.pools[january].given_rate() == 0.8
@@ -72,7 +46,7 @@ test "early redemptions don't set a young pool's rate for good" {
 }
 
 test "sales that arrive after their month bring back the rate that staff gave" {
-  var ledger = nothing_sold()
+  var ledger = registered(nothing_sold)
   _ = ledger.post_lines(jan(31), [line(:sale, 100), line(:redemption, 100)])
   expect ledger.pools[january].recognized == 0 and ledger.rate() == 1
 
@@ -83,7 +57,7 @@ test "sales that arrive after their month bring back the rate that staff gave" {
 }
 
 test "undoing a mistaken refund brings back the rate that staff gave" {
-  var first = partly_redeemed()
+  var first = redeemed(usual, 400)
   expect first.post_lines(feb(2), [line(:refund, 590)]) == restated(feb(2), :reversal, -75, 0)
   expect first.rate() == 0.97561
 
@@ -93,8 +67,8 @@ test "undoing a mistaken refund brings back the rate that staff gave" {
 }
 
 test "after its month, a pool starts from its current rate if the given one would leave an excess" {
-  var ledger = partly_redeemed()
-  _ = ledger.post_day(feb(2), [Redemption { pool: january, amount: 420 }])
+  var ledger = redeemed(usual, 400)
+  _ = ledger.post_day(feb(2), [redemption(january, 420)])
   expect ledger.pools[january].recognized == 130 and ledger.rate() == 0.82
 
   (lines, entries, rate): (List<Line>, List<Entry>, Rate) = each(
@@ -113,7 +87,7 @@ test "after its month, a pool starts from its current rate if the given one woul
 
 // README.md gives this limit.
 test "late sales that fall short leave a raised rate as it is, until staff revise it" {
-  var ledger = nothing_sold()
+  var ledger = registered(nothing_sold)
   _ = ledger.post_lines(jan(31), [line(:sale, 100), line(:redemption, 100)])
   var enough = copy ledger
   expect enough.post_lines(feb(1), [line(:sale, 25)]) == restated(feb(1), :catch_up, 25, 25)
@@ -135,7 +109,7 @@ test "a pool that an earlier version left at a raised rate keeps it until it's a
 }
 
 test "revenue can fall while the expected breakage rises" {
-  var ledger = partly_redeemed()
+  var ledger = redeemed(usual, 400)
   expect ledger.post_lines(feb(2), [line(:sale, 1000), line(:more_owed, 150)])
     == restated(feb(2), :reversal, -25, 50)
   expect ledger.pools[january].terms.expected_breakage() == 200 and ledger.rate() == 0.8
@@ -144,7 +118,7 @@ test "revenue can fall while the expected breakage rises" {
 }
 
 test "pools come in the order first named, and close with their latest totals" {
-  var ledger = partly_redeemed()
+  var ledger = redeemed(usual, 400)
   ledger.register(february, Terms { sold: 0, rate: 0.9 })
   expect ledger.post_lines(feb(2), [
     Line { pool: february, kind: :sale, amount: 200 },
@@ -170,12 +144,8 @@ test "pools come in the order first named, and close with their latest totals" {
     unrecognized_breakage: 0,
   }
 
-  expect refusal_of(edit ledger, feb(3), [line(:sale, 1)]) == "pool 2027-01 is closed"
-}
-
-fn refusal_of(edit ledger: Ledger, date: Date, lines: [Line]) -> Text {
-  _ = ledger.post_lines(date, lines) catch refusal { return "{refusal}" }
-  "accepted"
+  expect refusal_of(ledger, (edit it) => _ = it.post_lines(feb(3), [line(:sale, 1)]))
+    == "pool 2027-01 is closed"
 }
 
 test "a day that's refused says why, and changes nothing" {
@@ -197,13 +167,11 @@ test "a day that's refused says why, and changes nothing" {
       "pool 2027-01 can't have more redeemed than was sold",
     ),
   )
-  var ledger = partly_redeemed()
-  expect refusal_of(edit ledger, feb(2), lines) == wording
-  expect ledger == partly_redeemed()
+  expect refusal_of(redeemed(usual, 400), (edit it) => _ = it.post_lines(feb(2), lines)) == wording
 }
 
 test "a day's lines may pass the largest amount on the way to their totals" {
-  var ledger = partly_redeemed()
+  var ledger = redeemed(usual, 400)
   expect ledger.post_lines(feb(2), [line(:sale, largest), line(:refund, largest)])
     == restated(feb(2), :catch_up, 0, 75)
 
@@ -213,16 +181,16 @@ test "a day's lines may pass the largest amount on the way to their totals" {
 }
 
 test "a line for zero amends its pool" {
-  var ledger = partly_redeemed()
+  var ledger = redeemed(usual, 400)
   kind: LineKind = each(:sale, :refund, :more_owed, :less_owed)
   expect ledger.post_lines(feb(2), [line(kind, 0)]) == restated(feb(2), :catch_up, 0, 75)
 }
 
 test "a day is posted once, by either call, and not before a pool's month" {
-  var ledger = partly_redeemed()
-  ledger.register(YearMonth { year: 2027, month: 3 }, Terms { sold: 0, rate: 0.8 })
-  early = Line { pool: YearMonth { year: 2027, month: 3 }, kind: :sale, amount: 5 }
-  expect refusal_of(edit ledger, feb(28), [early])
+  var ledger = redeemed(usual, 400)
+  ledger.register(march, Terms { sold: 0, rate: 0.8 })
+  early = Line { pool: march, kind: :sale, amount: 5 }
+  expect refusal_of(ledger, (edit it) => _ = it.post_lines(feb(28), [early]))
     == "pool 2027-03 can't take anything dated before 2027-03-01"
 
   expect ledger.post_lines(feb(1), [line(:sale, 5)]) fails :day_not_after(feb(1))
@@ -240,9 +208,7 @@ test "a pool that an earlier version saved starts again from the rate that it ha
 }
 
 test "a pool that was saved with an excess has none once it's amended" {
-  var ledger = json.decode<Ledger>(
-    `{"pools":{"2027-01":{"month":"2027-01","terms":{"sold":1000.00,"rate":0.800000,"owed_to_state":50.00},"redeemed":820.00,"recognized":150.00,"as_of":"2027-02-02","is_closed":false}},"last_posted":"2027-02-02"}`
-  )
+  var ledger = json.decode<Ledger>(saved_with_excess)
   expect ledger.pools[january].excess() == 20
   expect ledger.post_lines(feb(3), [line(:less_owed, 20)]) == restated(feb(3), :catch_up, 0, 150)
   expect ledger.rate() == 0.82 and ledger.pools[january].excess() == 0

@@ -1,26 +1,16 @@
 // A pool whose cards expire gets one last entry, for what lapsed, and is then closed.
 
 import json
-import time { Date, YearMonth }
+import time { Date }
 
-import breakage {
-  Amount, Closing, Entry, EntryKind, Expiry, Ledger, Line, Money, Rate, Redemption, Terms,
+import breakage { Amount, Closing, Entry, Expiry, Ledger, Line, Money, Rate, Terms }
+import ./helpers {
+  entry, feb, february, jan, january, line, redeemed, redemption, refusal_of, registered,
+  saved_with_excess, usual,
 }
 
-const january = YearMonth { year: 2027, month: 1 }
-const february = YearMonth { year: 2027, month: 2 }
 const march_1 = Date { year: 2027, month: 3, day: 1 }
 const december_31 = Date { year: 2027, month: 12, day: 31 }
-const usual = Terms { sold: 1000, rate: 0.8, owed_to_state: 50 }
-
-fn jan(day: Int) -> Date { Date.of(2027, 1, day) else panic("that's a date") }
-
-fn feb(day: Int) -> Date { Date.of(2027, 2, day) else panic("that's a date") }
-
-// One of January's entries, with no excess.
-fn entry(date: Date, kind: EntryKind, amount: Money, cumulative: Amount) -> Entry {
-  Entry { pool: january, date, kind, amount, cumulative }
-}
 
 fn figures_of(closing: Closing) -> List<Amount> {
   [closing.sold, closing.redeemed, closing.recognized, closing.owed_to_state, closing.remainder]
@@ -30,36 +20,13 @@ fn figures_of(closing: Closing) -> List<Amount> {
 fn Ledger.rates(self) -> (Rate, Rate) { (@pools[january].terms.rate, @pools[january].given_rate()) }
 
 fn Ledger.redeem(edit self, date: Date, amount: Amount) {
-  _ = @post_day(date, [Redemption { pool: january, amount }])
-}
-
-fn registered(terms: Terms) -> Ledger {
-  var ledger = Ledger.new()
-  ledger.register(january, terms)
-  ledger
-}
-
-fn redeemed(terms: Terms, amount: Amount) -> Ledger {
-  var ledger = registered(terms)
-  ledger.redeem(feb(1), amount)
-  ledger
+  _ = @post_day(date, [redemption(january, amount)])
 }
 
 // Posts a day with no lines, and then expires January on it.
 fn Ledger.post_and_expire(edit self, date: Date) -> Expiry {
   _ = @post_day(date, [])
   @expire(january, date)
-}
-
-// The words of a call's refusal, which has to leave the ledger as it was.
-fn refusal_of<E: Shown>(ledger: Ledger, call: fn(edit Ledger) fails E) -> Text {
-  var after = copy ledger
-  call(edit after) catch refusal {
-    expect after == ledger
-    return "{refusal}"
-  }
-
-  "accepted"
 }
 
 test "expiring books what lapsed, where closing only reports it" {
@@ -99,7 +66,7 @@ test "the state's share only stays out of revenue if paying it isn't posted" {
   var misposted = copy ledger
   expect figures_of(ledger.post_and_expire(feb(2)).closing) == [1000, 400, 550, 50, 0]
 
-  _ = misposted.post_lines(feb(2), [Line { pool: january, kind: :less_owed, amount: 50 }])
+  _ = misposted.post_lines(feb(2), [line(:less_owed, 50)])
   expect figures_of(misposted.expire(january, feb(2)).closing) == [1000, 400, 600, 0, 0]
 }
 
@@ -107,10 +74,10 @@ test "an amended pool expires at its new totals, and other pools carry on" {
   var first = redeemed(usual, 400)
   first.register(february, Terms { sold: 500, rate: 0.9 })
   _ = first.post_lines(feb(2), [
-    Line { pool: january, kind: :sale, amount: 300 },
-    Line { pool: january, kind: :refund, amount: 50 },
-    Line { pool: january, kind: :more_owed, amount: 25 },
-    Line { pool: january, kind: :redemption, amount: 350 },
+    line(:sale, 300),
+    line(:refund, 50),
+    line(:more_owed, 25),
+    line(:redemption, 350),
     Line { pool: february, kind: :redemption, amount: 90 },
   ])
 
@@ -120,7 +87,7 @@ test "an amended pool expires at its new totals, and other pools carry on" {
 
   var ledger = json.decode<Ledger>(json.encode(first))
   expect refusal_of(ledger, (edit it) => it.redeem(march_1, 1)) == "pool 2027-01 is closed"
-  expect ledger.post_day(march_1, [Redemption { pool: february, amount: 90 }])
+  expect ledger.post_day(march_1, [redemption(february, 90)])
     == [Entry { pool: february, date: march_1, kind: :recognition, amount: 10, cumulative: 20 }]
 }
 
@@ -153,7 +120,7 @@ test "a pool can't expire until its last day is posted" {
   expect not ledger.pools[january].is_closed
   expect ledger.pools[january].recognized == 75 and ledger.rates() == (0.8, 0.8)
 
-  expect ledger.post_day(feb(2), [Redemption { pool: january, amount: 100 }])
+  expect ledger.post_day(feb(2), [redemption(january, 100)])
     == [entry(feb(2), :recognition, 18.75, 93.75)]
   expiry = ledger.expire(january, feb(2))
   expect expiry.entry == entry(feb(2), :catch_up, 356.25, 450)
@@ -247,9 +214,8 @@ test "a raised rate that's kept becomes the one that staff gave" {
 }
 
 test "expiring reverses an excess that was saved" {
-  saved = `{"pools":{"2027-01":{"month":"2027-01","terms":{"sold":1000.00,"rate":0.800000,"owed_to_state":50.00},"redeemed":820.00,"recognized":150.00,"as_of":"2027-02-02","is_closed":false}},"last_posted":"2027-02-02"}`
-  var ledger = json.decode<Ledger>(saved)
-  expect json.encode(ledger) == saved and ledger.pools[january].excess() == 20
+  var ledger = json.decode<Ledger>(saved_with_excess)
+  expect json.encode(ledger) == saved_with_excess and ledger.pools[january].excess() == 20
 
   date = feb(each(2, 3))
   if date == feb(3) { _ = ledger.post_day(date, []) }

@@ -5,6 +5,7 @@ import json
 import time { Date, YearMonth }
 
 import breakage { Amount, Entry, Ledger, Line, LineKind, Money, Rate, Redemption, Terms }
+import ./helpers { days_after }
 
 // There are only two pools, so that steps often name the same one. An amount is drawn as
 // thousandths of a pool's value, so that a few days can take a pool of any size past its expected
@@ -148,9 +149,8 @@ fn part_of(cents: Int, thousandths: Thousandths) -> Int { Int(i128(cents) * thou
 
 fn month_of(index: Int) -> YearMonth { YearMonth { year: 2026, month: index + 1 } }
 
-fn day(n: Int) -> Date {
-  month_of(1).first_day().plus_days(n) else panic("that's a date")
-}
+// The first day on which both pools are open.
+const start = Date { year: 2026, month: 2, day: 1 }
 
 fn redeem(
   edit ledger: Ledger,
@@ -300,8 +300,8 @@ fn ledger_of(openings: [Opening], edit models: List<Model>) -> Ledger {
       rate: opening.rate.units,
       given_rate: opening.rate.units,
       owed: part_of(sold, opening.owed),
-      earliest: day(0),
-      last_posted: day(0),
+      earliest: start,
+      last_posted: start,
     }
 
     if opening.saved is some(share) {
@@ -314,7 +314,7 @@ fn ledger_of(openings: [Opening], edit models: List<Model>) -> Ledger {
   }
 
   pools = saved.join(",")
-  var ledger = json.decode<Ledger>("\{\"pools\":\{{pools}\},\"last_posted\":\"{day(0)}\"\}")
+  var ledger = json.decode<Ledger>("\{\"pools\":\{{pools}\},\"last_posted\":\"{start}\"\}")
   for i, opening in openings {
     if opening.saved is none { ledger.register(month_of(i), models[i].terms()) }
   }
@@ -326,7 +326,7 @@ test "the ledger agrees with the model" (openings: [Opening; 2], steps: List<Ste
   var models = List<Model>()
   var ledger = ledger_of(openings, edit models)
   for at, step in steps {
-    date = day(at + 1)
+    date = days_after(start, at + 1)
     match step {
       :redeem(i, share) => redeem(edit ledger, edit models, date, [i], share)
       :redeem_both(share) => redeem(edit ledger, edit models, date, [1, 0], share)
@@ -340,9 +340,9 @@ test "the ledger agrees with the model" (openings: [Opening; 2], steps: List<Ste
         post_lines(edit ledger, edit models, date, lines)
       }
       :revise(i, rate, back) =>
-        revise(edit ledger, edit models[i], month_of(i), day(at + 1 - back), rate)
-      :close(i, back) => close(edit ledger, edit models[i], month_of(i), day(at + 1 - back))
-      :expire(i, back) => expire(edit ledger, edit models[i], month_of(i), day(at + 1 - back))
+        revise(edit ledger, edit models[i], month_of(i), days_after(date, -back), rate)
+      :close(i, back) => close(edit ledger, edit models[i], month_of(i), days_after(date, -back))
+      :expire(i, back) => expire(edit ledger, edit models[i], month_of(i), days_after(date, -back))
       :post_and_expire(i) => {
         post_lines(edit ledger, edit models, date, [])
         expire(edit ledger, edit models[i], month_of(i), date)
@@ -370,7 +370,7 @@ test "a pool that's fed in daily agrees with the model" (
   pool = month_of(1)
   var ledger = Ledger.new()
   ledger.register(pool, Terms { sold: 0, rate })
-  unused = Model { sold: 0, rate: rate.units, given_rate: rate.units, owed: 0, earliest: day(0) }
+  unused = Model { sold: 0, rate: rate.units, given_rate: rate.units, owed: 0, earliest: start }
   var models: List<Model> = [unused, unused]
   for at, (sales, refunded, redeemed, owed) in days {
     model = models[1]
@@ -385,13 +385,15 @@ test "a pool that's fed in daily agrees with the model" (
     ]
 
     lines = amounts.map(((kind, cents)) => Line { pool, kind, amount: Money.units(cents) })
-    post_lines(edit ledger, edit models, day(25 + at), lines)
-    expect ledger.last_posted == day(25 + at) and ledger.pools[pool].terms == models[1].terms()
+    date = days_after(start, 25 + at)
+    post_lines(edit ledger, edit models, date, lines)
+    expect ledger.last_posted == date and ledger.pools[pool].terms == models[1].terms()
     expect json.decode<Ledger>(json.encode(ledger)) == ledger
   }
 
-  post_lines(edit ledger, edit models, day(25 + days.size), [])
-  expire(edit ledger, edit models[1], pool, day(25 + days.size))
+  last = days_after(start, 25 + days.size)
+  post_lines(edit ledger, edit models, last, [])
+  expire(edit ledger, edit models[1], pool, last)
   expect ledger.pools[pool].is_closed
 }
 
@@ -403,7 +405,7 @@ test "the largest pool doesn't drift in ten years of days" {
       rate: 876_543,
       given_rate: 876_543,
       owed: 123_456_789,
-      earliest: day(0),
+      earliest: start,
     },
   ]
   ledger.register(month_of(0), Terms {
@@ -416,8 +418,9 @@ test "the largest pool doesn't drift in ten years of days" {
   for n in 0..=3653 {
     to_go = Int((i128(models[0].sold) * models[0].rate + 999_999) / 1_000_000) - models[0].redeemed
     cents = if n < 3653 { 2_300_000_000_000_000 + n * 7919 } else { to_go }
-    var entries =
-      ledger.post_day(day(n), [Redemption { pool: month_of(0), amount: Money.units(cents) }])
+    var entries = ledger.post_day(days_after(start, n), [
+      Redemption { pool: month_of(0), amount: Money.units(cents) },
+    ])
     models[0].redeem(month_of(0), cents, edit entries)
     expect entries.is_empty()
   }

@@ -5,9 +5,7 @@ import json
 import time { Date, YearMonth }
 
 import breakage { Amount, Ledger, Line, Rate, Terms }
-
-const january = YearMonth { year: 2027, month: 1 }
-const february = YearMonth { year: 2027, month: 2 }
+import ./helpers { february, january }
 
 // Redeeming half of a pool recognizes the other half, and redeeming it all raises its rate to 1.
 const terms = Terms { sold: 2, rate: 0.5 }

@@ -1,11 +1,7 @@
 import json
-import time { Date, YearMonth }
 
-import breakage { Ledger, Redemption, Terms }
-
-const january = YearMonth { year: 2027, month: 1 }
-const first_day = Date { year: 2027, month: 1, day: 4 }
-const second_day = Date { year: 2027, month: 1, day: 5 }
+import breakage { Ledger, Terms }
+import ./helpers { jan, january, redemption, registered, usual }
 
 // Callers keep this text for years, so later versions have to go on reading it.
 const saved = `{"pools":{"2027-01":{"month":"2027-01","terms":{"sold":1000.00,"rate":0.800000,"owed_to_state":50.00},"redeemed":400.00,"recognized":75.00,"as_of":"2027-01-04","is_closed":false}},"last_posted":"2027-01-04"}`
@@ -16,29 +12,27 @@ fn complaint_about(text: Str) -> Text {
 }
 
 test "a saved ledger carries on where it left off" {
-  var ledger = Ledger.new()
-  ledger.register(january, Terms { sold: 1000, rate: 0.8, owed_to_state: 50 })
-  _ = ledger.post_day(first_day, [Redemption { pool: january, amount: 400 }])
+  var ledger = registered(usual)
+  _ = ledger.post_day(jan(4), [redemption(january, 400)])
   expect json.encode(ledger) == saved
 
   var restored = json.decode<Ledger>(saved)
-  expect restored.post_day(first_day, []) fails :day_not_after(first_day)
-  expect restored.post_day(second_day, [Redemption { pool: january, amount: 80 }])[0].cumulative
-    == 90
+  expect restored.post_day(jan(4), []) fails :day_not_after(jan(4))
+  expect restored.post_day(jan(5), [redemption(january, 80)])[0].cumulative == 90
 }
 
 // README.md gives this as the only way back.
 test "a mistyped redemption is corrected by repeating the calls from an earlier saved ledger" {
   var mistyped = json.decode<Ledger>(saved)
-  _ = mistyped.post_day(second_day, [Redemption { pool: january, amount: 500 }])
+  _ = mistyped.post_day(jan(5), [redemption(january, 500)])
   expect mistyped.pools[january].recognized == 50
 
-  corrected = [Redemption { pool: january, amount: 50 }]
-  expect mistyped.post_day(second_day, corrected) fails :day_not_after(second_day)
-  expect mistyped.revise(january, second_day, 0.8) fails :rate_too_low(january, 0.9)
+  corrected = [redemption(january, 50)]
+  expect mistyped.post_day(jan(5), corrected) fails :day_not_after(jan(5))
+  expect mistyped.revise(january, jan(5), 0.8) fails :rate_too_low(january, 0.9)
 
   var restored = json.decode<Ledger>(saved)
-  expect restored.post_day(second_day, corrected).map(entry => entry.amount) == [9.37]
+  expect restored.post_day(jan(5), corrected).map(entry => entry.amount) == [9.37]
   expect restored.pools[january].recognized == 84.37
 }
 
@@ -46,9 +40,8 @@ test "a mistyped redemption is corrected by repeating the calls from an earlier 
 const saved_raised = `{"pools":{"2027-01":{"month":"2027-01","terms":{"sold":1000.00,"rate":0.820000,"owed_to_state":50.00},"redeemed":820.00,"recognized":130.00,"as_of":"2027-01-04","is_closed":false,"raised_from":0.800000}},"last_posted":"2027-01-04"}`
 
 test "the rate that staff gave is saved, and is the current one if it wasn't" {
-  var ledger = Ledger.new()
-  ledger.register(january, Terms { sold: 1000, rate: 0.8, owed_to_state: 50 })
-  _ = ledger.post_day(first_day, [Redemption { pool: january, amount: 820 }])
+  var ledger = registered(usual)
+  _ = ledger.post_day(jan(4), [redemption(january, 820)])
   expect json.encode(ledger) == saved_raised
   expect json.decode<Ledger>(saved_raised).pools[january].given_rate() == 0.8
 
@@ -97,8 +90,7 @@ test "a saved pool can't be dated before its month of issue" {
 }
 
 test "a pool of any size reads back exactly" (terms: Terms) {
-  var ledger = Ledger.new()
-  ledger.register(january, Terms { ..terms, owed_to_state: min(terms.owed_to_state, terms.sold) })
-  _ = ledger.post_day(first_day, [Redemption { pool: january, amount: terms.sold.div(3, :down) }])
+  var ledger = registered(Terms { ..terms, owed_to_state: min(terms.owed_to_state, terms.sold) })
+  _ = ledger.post_day(jan(4), [redemption(january, terms.sold.div(3, :down))])
   expect json.decode<Ledger>(json.encode(ledger)).pools == ledger.pools
 }
