@@ -3,8 +3,10 @@
 import json
 import time { Date }
 
-import breakage { Ledger, Terms }
-import ./helpers { date_of, february, january, march, redemption, refusal_of, registered, usual }
+import breakage { Amount, Ledger, LineKind, Terms }
+import ./helpers {
+  date_of, february, january, largest, line, march, redemption, refusal_of, registered, usual,
+}
 
 fn april(day: Int) -> Date { date_of(2027, 4, day) }
 
@@ -37,6 +39,16 @@ test "why a day can't be posted" {
     == "pool 2027-01 can't have more redeemed than was sold"
 }
 
+test "why a pool can't be amended" {
+  (kind, amount, wording): (LineKind, Amount, Str) = each(
+    (:refund, 100.26, "pool 2027-01 can't refund more than is left"),
+    (:less_owed, 50.01, "pool 2027-01 can't owe the state less than zero"),
+    (:sale, largest, "pool 2027-01 can't hold more than the largest amount"),
+  )
+  lines = [line(kind, amount)]
+  expect refusal_of(in_april(), (edit it) => _ = it.post_lines(april(11), lines)) == wording
+}
+
 test "why a pool can't be revised" {
   expect refusal_of(in_april(), (edit it) => _ = it.revise(march, april(11), 0.5))
     == "pool 2027-03 isn't registered"
@@ -58,4 +70,9 @@ test "why a date is too early for a pool that later days didn't name" {
 test "why a pool can't be closed" {
   expect refusal_of(in_april(), (edit it) => _ = it.close(january, april(11)))
     == "pool 2027-01 can't close until a higher rate reverses 99.75 of revenue"
+}
+
+test "why a pool can't expire" {
+  expect refusal_of(in_april(), (edit it) => _ = it.expire(january, april(11)))
+    == "pool 2027-01 can't expire until 2027-04-11 is posted"
 }
