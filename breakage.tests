@@ -226,6 +226,12 @@ test "amounts and rates are read exactly, or not at all" {
   expect read_rate(each("", "0", "1.000001", "0.1234567", "80%")) is none
 }
 
+test "an amount or a rate may have a plus sign or an exponent" {
+  expect read_amount("+1e3") == 1000 and read_amount("125e-2") == 1.25
+  expect read_amount("1e-3") is none
+  expect read_rate("8e-1") == 0.8 and read_rate("1e-7") is none
+}
+
 test "any amount is read exactly, and never rounded or made positive" (amount: Amount) {
   text = "{amount.units / 100}.{(amount.units % 100).zero_pad(2)}"
   expect read_amount(text) == amount and read_amount("{text}0") == amount

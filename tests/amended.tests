@@ -1,12 +1,12 @@
 // A day can have sales, refunds and changes in what's owed to the state, which amend their pools.
 
 import json
-import time { Date }
+import time { Date, YearMonth }
 
 import breakage { Amount, Closing, Entry, EntryKind, Ledger, Line, LineKind, Money, Rate, Terms }
 import ./helpers {
-  entry, feb, february, jan, january, largest, line, march, redeemed, redemption, refusal_of,
-  registered, saved_with_excess, usual,
+  date_of, entry, feb, february, jan, january, largest, line, march, redeemed, redemption,
+  refusal_of, registered, saved_with_excess, usual,
 }
 
 const nothing_sold = Terms { sold: 0, rate: 0.8 }
@@ -95,6 +95,22 @@ test "late sales that fall short leave a raised rate as it is, until staff revis
   expect ledger.post_lines(feb(1), [line(:sale, 20)]) == restated(feb(1), :catch_up, 0, 0)
   expect ledger.rate() == 1 and ledger.pools[january].actual_rate() == 0.833334
   expect ledger.revise(january, feb(1), 0.833334).cumulative == 19.99
+}
+
+test "a leap day is in February's month of issue" {
+  pool = YearMonth { year: 2028, month: 2 }
+  var ledger = Ledger.new()
+  ledger.register(pool, Terms { sold: 100, rate: 0.8 })
+  _ = ledger.post_day(date_of(2028, 2, 28), [redemption(pool, 100)])
+  expect ledger.pools[pool].recognized == 0 and ledger.pools[pool].terms.rate == 1
+
+  (date, revenue, rate): (Date, Amount, Rate) =
+    each((date_of(2028, 2, 29), 19.99, 0.833334), (date_of(2028, 3, 1), 0, 1))
+  expect ledger.post_lines(date, [Line { pool, kind: :sale, amount: 20 }]) == [
+    Entry { pool, date, kind: :catch_up, amount: revenue, cumulative: revenue },
+    Entry { pool, date, kind: :recognition, amount: 0, cumulative: revenue },
+  ]
+  expect ledger.pools[pool].terms.rate == rate
 }
 
 test "a pool that an earlier version left at a raised rate keeps it until it's amended" {

@@ -91,6 +91,20 @@ test "an amended pool expires at its new totals, and other pools carry on" {
     == [Entry { pool: february, date: march_1, kind: :recognition, amount: 10, cumulative: 20 }]
 }
 
+test "an expired pool is saved as closed, and even a line for zero then refuses the day" {
+  var ledger = redeemed(usual, 400)
+  expect ledger.expire(january, feb(1)).entry == entry(feb(1), :catch_up, 475, 550)
+  expect json.encode(ledger)
+    == `{"pools":{"2027-01":{"month":"2027-01","terms":{"sold":1000.00,"rate":0.400000,"owed_to_state":50.00},"redeemed":400.00,"recognized":550.00,"as_of":"2027-02-01","is_closed":true}},"last_posted":"2027-02-01"}`
+
+  ledger.register(february, Terms { sold: 2000, rate: 0.9 })
+  lines = [Line { pool: february, kind: :redemption, amount: 90 }, line(:sale, 0)]
+  expect refusal_of(ledger, (edit it) => _ = it.post_lines(feb(2), lines))
+    == "pool 2027-01 is closed"
+  expect ledger.post_lines(feb(2), lines[..1])
+    == [Entry { pool: february, date: feb(2), kind: :recognition, amount: 10, cumulative: 10 }]
+}
+
 test "expiring is refused in the same words as closing, and changes nothing" {
   var ledger = redeemed(usual, 400)
   expect refusal_of(ledger, (edit it) => _ = it.expire(january, jan(31)))
