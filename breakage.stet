@@ -14,6 +14,8 @@ import ./pool { are_days_entries, open_pool }
 import ./refusal
 import ./terms
 
+part ledger_spec, posting
+
 pub type Money = terms.Money
 pub type Amount = terms.Amount
 pub type Fraction = terms.Fraction
@@ -279,183 +281,6 @@ pub fn Ledger.post_lines(edit self, date: Date, lines: [Line]) -> List<Entry> fa
   @post_totals(date, day.totals_of(lines))
 }
 
-fn Ledger.check_is_new_day(self, date: Date) fails Refusal {
-  if @last_posted is some(last) and date <= last { fail :day_not_after(last) }
-}
-
-fn Ledger.post_totals(edit self, date: Date, totals: Map<YearMonth, Totals>) -> List<Entry>
-    fails Refusal {
-  proved require @is_new_day(date)
-  claim if fails { identical(self, old self) }
-  claim succeeds
-    == every month, total in totals { (old self).accepts_change(month, date, total.exact()) }
-  claim if fails reason {
-    any month, total in totals {
-      (old self).refuses_change(month, date, total.exact(), reason)
-    }
-  }
-
-  claim if succeeds { @last_posted == date }
-  claim every month: YearMonth { @pools.has(month) == (old @pools).has(month) }
-  claim every month: YearMonth {
-    totals.has(month) or @pools.get(month) == (old @pools).get(month)
-  }
-
-  claim if succeeds {
-    every month, before in old @pools {
-      if totals.has(month) {
-        @pools[month].has_posted(date, totals[month].exact(), before)
-      }
-    }
-  }
-
-  claim if succeeds {
-    every month: YearMonth {
-      @recognized_by(month) == (old self).recognized_by(month) + posted_to(month, result)
-    }
-  }
-
-  claim if succeeds {
-    every entry in result {
-      totals.has(entry.pool)
-        and (old @pools).get(entry.pool) is some(before)
-        and entry.records_change(totals[entry.pool].exact(), before, @pools[entry.pool])
-    }
-  }
-
-  claim if succeeds {
-    every month: YearMonth {
-      count_of(:recognition, month, result) == if totals.has(month) { 1 } else { 0 }
-    }
-  }
-
-  claim if succeeds {
-    every month, before in old @pools {
-      is_amended = totals.has(month) and totals[month].is_amended
-      count_of(:catch_up, month, result) + count_of(:reversal, month, result)
-        == if is_amended or @pools[month].terms != before.terms { 1 } else { 0 }
-    }
-  }
-
-  claim if succeeds { is_in_order_of(result, totals) }
-
-  // The work is done on a copy, so that one bad line leaves the whole day unposted.
-  var pools = copy @pools, entries = List<Entry>()
-  spec var done = 0
-  for month, total in totals {
-    invariant every key, _ in totals { _rest.has(key) or @pools.has(key) }
-    invariant every key: YearMonth { pools.has(key) == @pools.has(key) }
-    invariant every key, before in @pools {
-      pools.get(key) is some(now)
-        and if totals.has(key) and not _rest.has(key) {
-          before.accepts(date)
-            and before.has_room_for(totals[key].exact())
-            and now.has_posted(date, totals[key].exact(), before)
-        } else {
-          now == before
-        }
-    }
-
-    invariant every _, now in pools { now.has_possible_rate(date) }
-    invariant every entry in entries {
-      totals.has(entry.pool)
-        and not _rest.has(entry.pool)
-        and entry.records_change(totals[entry.pool].exact(), @pools[entry.pool], pools[entry.pool])
-    }
-
-    invariant every key: YearMonth {
-      count_of(:recognition, key, entries)
-        == if totals.has(key) and not _rest.has(key) { 1 } else { 0 }
-    }
-
-    invariant every key, before in @pools {
-      count_of(:catch_up, key, entries) + count_of(:reversal, key, entries)
-        == if totals.has(key)
-            and not _rest.has(key)
-            and (totals[key].is_amended or pools[key].terms != before.terms) {
-              1
-            } else {
-              0
-            }
-    }
-
-    invariant done + _rest.size() == totals.size and done >= 0
-    invariant if entries.size > 0 {
-      entries[entries.size - 1].kind == :recognition
-        and done > 0
-        and entries[entries.size - 1].pool == totals.entry_list()[done - 1].key
-    }
-
-    invariant is_in_order_of(entries, totals)
-
-    edit found = pools.get(month) else fail :unknown_pool(month)
-    added = found.post_totals(date, total)
-    prove month == totals.entry_list()[done].key
-    proof adding_a_pool(
-      entries,
-      added,
-      month,
-      total.is_amended or found.terms != @pools[month].terms,
-      totals,
-    )
-    entries.extend(added)
-    spec done += 1
-  }
-
-  self = Ledger { pools, last_posted: date }
-  entries
-}
-
-fn totals_by_pool(redemptions: [Redemption]) -> Map<YearMonth, Totals> fails Refusal {
-  claim if succeeds {
-    every month: YearMonth {
-      (result.get(month) else Totals {}).redeemed == redeemed_from(month, redemptions)
-    }
-  }
-
-  claim if succeeds {
-    every _, total in result { not total.is_amended }
-  }
-
-  claim if succeeds {
-    every month: YearMonth { result.has(month) == names(redemptions, month) }
-  }
-
-  claim if fails reason {
-    reason is :redeemed_more_than_sold(month)
-      and names(redemptions, month)
-      and redeemed_from(month, redemptions) > Int.max_value()
-  }
-
-  claim if succeeds {
-    every i in 1..result.size {
-      first_line(redemptions, result.entry_list()[i - 1].key)
-        < first_line(redemptions, result.entry_list()[i].key)
-    }
-  }
-
-  var totals = Map<YearMonth, Totals>()
-  for at, line in redemptions {
-    invariant every month: YearMonth { totals.has(month) == (first_line(redemptions, month) < at) }
-
-    invariant every month: YearMonth {
-      (totals.get(month) else Totals {}).redeemed == redeemed_from(month, redemptions[..at])
-    }
-
-    invariant every _, total in totals {
-      total.redeemed <= Int.max_value() and not total.is_amended
-    }
-
-    edit total = totals.get_or_insert(line.pool, Totals {})
-    total.redeemed += line.amount.units
-
-    // No pool can have sold more than the largest amount.
-    if total.redeemed > Int.max_value() { fail :redeemed_more_than_sold(line.pool) }
-  }
-
-  totals
-}
-
 // Changes a pool's expected redemption rate, and returns the entry that brings it to its new
 // target. That is a reversal if the expected breakage fell, which takes a higher rate. A catch-up
 // is refused if it would take the state's share, or value that's been spent.
@@ -555,202 +380,5 @@ fn Ledger.check_not_posted_past(self, month: YearMonth, date: Date) fails Refusa
   last = @last_posted else return
   if date < last and @pools.get(month) is some(found) and not found.is_closed {
     fail :backdated(month, max(last, found.as_of))
-  }
-}
-
-// What one more pool's entries add to a day's.
-proof fn adding_a_pool(
-  entries: [Entry],
-  added: [Entry],
-  month: YearMonth,
-  is_restated: Bool,
-  totals: Map<YearMonth, Totals>,
-) {
-  require are_days_entries(added, month, is_restated) and is_in_order_of(entries, totals)
-  require if entries.size > 0 {
-    entries[entries.size - 1].kind == :recognition
-      and are_neighbors(totals, entries[entries.size - 1].pool, month)
-  }
-
-  claim is_in_order_of(entries + added, totals)
-  claim every key: YearMonth {
-    count_of(:recognition, key, entries + added)
-      == count_of(:recognition, key, entries) + if key == month { 1 } else { 0 }
-  }
-
-  claim every key: YearMonth {
-    count_of(:catch_up, key, entries + added) + count_of(:reversal, key, entries + added)
-      == count_of(:catch_up, key, entries)
-        + count_of(:reversal, key, entries)
-        + if key == month and is_restated { 1 } else { 0 }
-  }
-
-  claim every key: YearMonth {
-    posted_to(key, entries + added)
-      == posted_to(key, entries)
-        + if key == month { added.sum(entry => entry.amount.units) } else { 0 }
-  }
-}
-
-// The claims are written in terms of these definitions. Their amounts are in cents.
-
-// The index of the first line that names a month, or the number of lines if none does.
-pub spec fn first_line(redemptions: [Redemption], month: YearMonth) -> Int {
-  redemptions.find_where(line => line.pool == month) else redemptions.size
-}
-
-pub spec fn names(redemptions: [Redemption], month: YearMonth) -> Bool {
-  redemptions.any(line => line.pool == month)
-}
-
-pub spec fn redeemed_from(month: YearMonth, redemptions: [Redemption]) -> Int {
-  redemptions.sum(line => if line.pool == month { line.amount.units } else { 0 })
-}
-
-pub spec fn posted_to(month: YearMonth, entries: [Entry]) -> Int {
-  entries.sum(entry => if entry.pool == month { entry.amount.units } else { 0 })
-}
-
-// Whether a day's entries are in the order that it first names their pools, with each reversal
-// followed by its pool's recognition.
-pub spec fn is_in_order(entries: [Entry], redemptions: [Redemption]) -> Bool {
-  opaque
-  every i in 1..entries.size {
-    if entries[i - 1].kind == :reversal {
-      entries[i].kind == :recognition and entries[i].pool == entries[i - 1].pool
-    } else {
-      first_line(redemptions, entries[i - 1].pool) < first_line(redemptions, entries[i].pool)
-    }
-  }
-}
-
-// The same, for lines of any kind, where a catch-up is followed by its pool's recognition too.
-pub spec fn is_in_line_order(entries: [Entry], lines: [Line]) -> Bool {
-  opaque
-  every i in 1..entries.size {
-    if entries[i - 1].kind != :recognition {
-      entries[i].kind == :recognition and entries[i].pool == entries[i - 1].pool
-    } else {
-      first_line_for(entries[i - 1].pool, lines) < first_line_for(entries[i].pool, lines)
-    }
-  }
-}
-
-// The same, for the order of a day's totals.
-spec fn is_in_order_of(entries: [Entry], totals: Map<YearMonth, Totals>) -> Bool {
-  opaque
-  every i in 1..entries.size {
-    if entries[i - 1].kind != :recognition {
-      entries[i].kind == :recognition and entries[i].pool == entries[i - 1].pool
-    } else {
-      are_neighbors(totals, entries[i - 1].pool, entries[i].pool)
-    }
-  }
-}
-
-spec fn are_neighbors(totals: Map<YearMonth, Totals>, first: YearMonth, next: YearMonth) -> Bool {
-  opaque
-  any i in 1..totals.size {
-    totals.entry_list()[i - 1].key == first and totals.entry_list()[i].key == next
-  }
-}
-
-pub spec fn count_of(kind: EntryKind, month: YearMonth, entries: [Entry]) -> Int {
-  entries.count(entry => entry.kind == kind and entry.pool == month)
-}
-
-pub spec fn Ledger.is_new_day(self, date: Date) -> Bool {
-  if @last_posted is some(last) { date > last }
-}
-
-pub spec fn Ledger.is_posted_past(self, date: Date) -> Bool {
-  @last_posted is some(last) and last > date
-}
-
-// Whether a month's pool is open, and a date isn't too early for a revision, closing or expiry.
-pub spec fn Ledger.accepts(self, month: YearMonth, date: Date) -> Bool {
-  @pools.get(month) is some(found) and found.accepts(date) and not @is_posted_past(date)
-}
-
-pub spec fn Ledger.accepts_day(self, date: Date, redemptions: [Redemption]) -> Bool {
-  @is_new_day(date) and every line in redemptions {
-    @pools.get(line.pool) is some(found)
-      and found.accepts(date)
-      and found.redeemed.units + redeemed_from(line.pool, redemptions) <= found.terms.sold.units
-  }
-}
-
-pub spec fn Ledger.accepts_change(self, month: YearMonth, date: Date, change: Change) -> Bool {
-  @pools.get(month) is some(found) and found.accepts(date) and found.has_room_for(change)
-}
-
-pub spec fn Ledger.refuses_change(
-  self,
-  month: YearMonth,
-  date: Date,
-  change: Change,
-  reason: Refusal,
-) -> Bool {
-  found = @pools.get(month) else return reason == :unknown_pool(month)
-  found.refuses(date, change, reason)
-}
-
-// Whether `reason` is a true one for a month's pool to take nothing on a date.
-pub spec fn Ledger.refuses(self, month: YearMonth, date: Date, reason: Refusal) -> Bool {
-  found = @pools.get(month) else return reason == :unknown_pool(month)
-  if found.is_closed { return reason == :closed(month) }
-  earliest = if @last_posted is some(last) and last > found.as_of { last } else { found.as_of }
-  date < earliest and reason == :backdated(month, earliest)
-}
-
-// Whether `reason` is true of a day. If several of its pools are at fault, it may name any of them.
-pub spec fn Ledger.refuses_day(
-  self,
-  date: Date,
-  redemptions: [Redemption],
-  reason: Refusal,
-) -> Bool {
-  match reason {
-    :day_not_after(last) => @last_posted == last and date <= last
-    :unknown_pool(month) | :closed(month) | :backdated(month, _) =>
-      names(redemptions, month) and @refuses(month, date, reason)
-    :redeemed_more_than_sold(month) => redeemed_from(month, redemptions) > @most_left_in(month)
-    :already_registered(_)
-      | :owed_more_than_sold(_)
-      | :overrecognized(_, _)
-      | :rate_too_low(_, _)
-      | :refunded_more_than_left(_)
-      | :owed_less_than_zero(_)
-      | :sold_more_than_largest(_)
-      | :expiry_not_posted(_, _) => false
-  }
-}
-
-// The most that could be left to redeem from a month's cards. If it has no pool, that's any amount.
-pub spec fn Ledger.most_left_in(self, month: YearMonth) -> Int {
-  found = @pools.get(month) else return Int.max_value()
-  found.terms.sold.units - found.redeemed.units
-}
-
-pub spec fn Ledger.recognized_by(self, month: YearMonth) -> Int {
-  if @pools.get(month) is some(found) { found.recognized.units } else { 0 }
-}
-
-pub spec fn Ledger.excess_in(self, month: YearMonth) -> Int {
-  if @pools.get(month) is some(found) { found.excess().units } else { 0 }
-}
-
-// Whether nothing that `earlier` had on record has been undone. No day is reopened, no pool is
-// dropped, and each only moves forward.
-pub spec fn Ledger.follows(self, earlier: Ledger) -> Bool {
-  (if earlier.last_posted is some(was) { @last_posted is some(last) and last >= was })
-    and every month, before in earlier.pools {
-      @pools.get(month) is some(now) and now.follows(before)
-    }
-}
-
-pub spec fn Ledger.changes_only(self, month: YearMonth, before: Ledger) -> Bool {
-  @last_posted == before.last_posted and every other: YearMonth {
-    other == month or @pools.get(other) == before.pools.get(other)
   }
 }

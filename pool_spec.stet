@@ -1,0 +1,267 @@
+// The definitions that a pool's claims are written in.
+
+part of pool
+
+pub spec fn Pool.accepts(self, date: Date) -> Bool { not @is_closed and date >= @as_of }
+
+// Whether a change to this rate adds no revenue, or else the revenue still fits in what's neither
+// redeemed nor owed to the state.
+pub spec fn Pool.covers_catch_up_to(self, rate: Rate) -> Bool {
+  target = Terms { ..@terms, rate }.target(@redeemed)
+  target <= @recognized or target + @terms.owed_to_state + @redeemed <= @terms.sold
+}
+
+// Whether this pool is open from the first day of its month, and nothing has been posted to it.
+pub spec fn Pool.is_new(self, month: YearMonth, terms: Terms) -> Bool {
+  @month == month
+    and @terms == terms
+    and @given_rate() == terms.rate
+    and @redeemed == 0
+    and @recognized == 0
+    and @as_of == Date { year: month.year, month: month.month, day: 1 }
+    and not @is_closed
+}
+
+// Whether this pool has only moved forward since it was `earlier`. A closed one can't move at all.
+pub spec fn Pool.follows(self, earlier: Pool) -> Bool {
+  @redeemed >= earlier.redeemed
+    and @as_of >= earlier.as_of
+    and if earlier.is_closed { self == earlier }
+}
+
+// Whether this pool is `earlier` after redeeming some more cents, which leave it with no excess.
+pub spec fn Pool.has_redeemed(self, cents: Int, earlier: Pool) -> Bool {
+  @redeemed.units == earlier.redeemed.units + cents
+    and @excess() == 0
+    and @given_rate() == earlier.given_rate()
+    and @terms == Terms { ..earlier.terms, rate: @terms.rate }
+    and (@terms.rate > earlier.terms.rate
+      or (@terms == earlier.terms and @recognized >= earlier.recognized))
+    and @has_rate_due_after(earlier)
+}
+
+// Whether this pool has its actual rate, if `earlier`'s would leave it with an excess, and
+// otherwise has kept that one.
+pub spec fn Pool.has_rate_due_after(self, earlier: Pool) -> Bool {
+  opaque
+  if earlier.terms.target(@redeemed) > max(@terms.sold - @redeemed - @terms.owed_to_state, 0) {
+    @actual_rate() == @terms.rate and @terms != earlier.terms
+  } else {
+    @terms == earlier.terms
+  }
+}
+
+// Whether this pool's totals would all be in range after a day's change.
+pub spec fn Pool.has_room_for(self, change: Change) -> Bool {
+  sold = @terms.sold.units + change.sold
+  @redeemed.units + change.redeemed <= sold
+    and 0 <= @terms.owed_to_state.units + change.owed <= sold <= Int.max_value()
+}
+
+// Whether `reason` is a true one for this pool to refuse a day's change.
+pub spec fn Pool.refuses(self, date: Date, change: Change, reason: Refusal) -> Bool {
+  sold = @terms.sold.units + change.sold
+  owed = @terms.owed_to_state.units + change.owed
+  match reason {
+    :closed(month) => month == @month and @is_closed
+    :backdated(month, earliest) =>
+      month == @month and not @is_closed and earliest == @as_of and date < earliest
+    :refunded_more_than_left(month) => month == @month and sold < @redeemed.units
+    :redeemed_more_than_sold(month) =>
+      month == @month and @redeemed.units <= sold < @redeemed.units + change.redeemed
+    :owed_less_than_zero(month) => month == @month and owed < 0
+    :owed_more_than_sold(month) => month == @month and owed > sold
+    :sold_more_than_largest(month) => month == @month and sold > Int.max_value()
+    else => false
+  }
+}
+
+// Whether this pool is `earlier` after a day's change.
+pub spec fn Pool.has_posted(self, date: Date, change: Change, earlier: Pool) -> Bool {
+  @month == earlier.month
+    and @as_of == date
+    and not @is_closed
+    and (@recognized >= earlier.recognized or @terms.is_lower_estimate_than(earlier.terms))
+    and if change.is_amended {
+      @has_amended(date, change, earlier)
+    } else {
+      @has_redeemed(change.redeemed, earlier)
+    }
+}
+
+// Whether this pool is `earlier` after a day that amended it, which leaves it with no excess.
+pub spec fn Pool.has_amended(self, date: Date, change: Change, earlier: Pool) -> Bool {
+  @terms.sold.units == earlier.terms.sold.units + change.sold
+    and @terms.owed_to_state.units == earlier.terms.owed_to_state.units + change.owed
+    and @redeemed.units == earlier.redeemed.units + change.redeemed
+    and @excess() == 0
+    and @given_rate() == earlier.given_rate()
+    and @has_rate_due_from(
+      if (date.year == @month.year and date.month == @month.month)
+          or not @would_have_excess_at(earlier.given_rate()) {
+        earlier.given_rate()
+      } else {
+        earlier.terms.rate
+      }
+    )
+}
+
+// Whether this pool has its actual rate, if `start` would leave it with an excess, and otherwise
+// has that one.
+pub spec fn Pool.has_rate_due_from(self, start: Rate) -> Bool {
+  opaque
+  if @would_have_excess_at(start) { @actual_rate() == @terms.rate } else { @terms.rate == start }
+}
+
+pub spec fn Pool.would_have_excess_at(self, rate: Rate) -> Bool {
+  Terms { ..@terms, rate }.target(@redeemed)
+    > max(@terms.sold - @redeemed - @terms.owed_to_state, 0)
+}
+
+// Whether this is one of the entries that a day's change gave a pool.
+pub spec fn Entry.records_change(self, change: Change, before: Pool, after: Pool) -> Bool {
+  if change.is_amended { @records_amendment(before, after) } else { @records_day(before, after) }
+}
+
+// Whether this is one of the two entries that a day gave a pool that it amended.
+pub spec fn Entry.records_amendment(self, before: Pool, after: Pool) -> Bool {
+  @pool == after.month
+    and @date == after.as_of
+    and @excess == 0
+    and @cumulative <= after.recognized
+    and @has_amended_amounts(before, after)
+    and (@kind == :reversal) == (@amount < 0)
+}
+
+// The first brings the earlier redemptions to their target at the new totals and rate, and the
+// recognition goes on from there.
+pub spec fn Entry.has_amended_amounts(self, before: Pool, after: Pool) -> Bool {
+  opaque
+  midway = after.terms.target(before.redeemed)
+  if @kind == :recognition {
+    @cumulative == after.recognized and @amount == after.recognized - midway
+  } else {
+    @cumulative == midway
+      and @amount == midway - before.recognized
+      and if @kind == :reversal { after.terms.is_lower_estimate_than(before.terms) }
+  }
+}
+
+// Whether these are one pool's recognition, after one other entry if it was restated.
+pub spec fn are_days_entries(entries: [Entry], month: YearMonth, is_restated: Bool) -> Bool {
+  entries.size == (if is_restated { 2 } else { 1 })
+    and entries[entries.size - 1].kind == :recognition
+    and (if is_restated { entries[0].kind != :recognition })
+    and every entry in entries { entry.pool == month }
+}
+
+// Whether this is one of the entries that a day gave a pool, which it left open.
+pub spec fn Entry.records_day(self, before: Pool, after: Pool) -> Bool {
+  @pool == after.month
+    and @date == after.as_of
+    and not after.is_closed
+    and @excess == 0
+    and @has_days_amounts(before, after)
+    and match @kind {
+      :reversal => @amount <= 0 and @cumulative <= after.recognized
+      :recognition => @amount >= 0 and @cumulative == after.recognized
+      :catch_up => false
+    }
+}
+
+// A day's reversal brings the earlier redemptions to a lower estimate, and its recognition goes on
+// from there.
+pub spec fn Entry.has_days_amounts(self, before: Pool, after: Pool) -> Bool {
+  opaque
+  midway = after.terms.target(before.redeemed)
+  if @kind == :reversal {
+    after.terms.exact_breakage() < before.terms.exact_breakage()
+      and @cumulative == midway
+      and @amount == midway - before.recognized
+  } else {
+    @amount == after.recognized - midway
+  }
+}
+
+// Whether this entry posts exactly the change in a pool's recognized revenue.
+pub spec fn Entry.records(self, before: Pool, after: Pool) -> Bool {
+  @pool == before.month
+    and @pool == after.month
+    and @date == after.as_of
+    and @amount == after.recognized - before.recognized
+    and @cumulative == after.recognized
+    and @excess == after.excess()
+    and not after.is_closed
+}
+
+// Whether this entry posts a change of rate and nothing else, with the right kind and sign.
+pub spec fn Entry.records_revision(self, before: Pool, after: Pool, rate: Rate) -> Bool {
+  @records(before, after)
+    and after.terms == Terms { ..before.terms, rate }
+    and after.given_rate() == rate
+    and after.redeemed == before.redeemed
+    and if after.terms.exact_breakage() < before.terms.exact_breakage() {
+      @kind == :reversal and @amount <= 0
+    } else {
+      @kind == :catch_up and @amount >= 0
+    }
+}
+
+// The rate that this pool would expire at. That's its actual rate, unless it has none, or that's
+// above its own and it has no excess.
+pub spec fn Pool.expiry_rate(self) -> Rate {
+  if @actual_rate() is some(actual) and (actual <= @terms.rate or @excess() > 0) {
+    actual
+  } else {
+    @terms.rate
+  }
+}
+
+// Whether this entry posts exactly the change in the revenue of a pool that took its expiry rate,
+// and was then closed. It's a reversal exactly when there was an excess.
+pub spec fn Entry.records_expiry(self, before: Pool, after: Pool) -> Bool {
+  after.is_closed
+    and after.terms == Terms { ..before.terms, rate: before.expiry_rate() }
+    and after.given_rate() == after.terms.rate
+    and after.redeemed == before.redeemed
+    and @pool == before.month
+    and @date == after.as_of
+    and @amount == after.recognized - before.recognized
+    and @cumulative == after.recognized
+    and @excess == 0
+    and (@kind == :reversal) == (before.excess() > 0)
+    and if after.terms.exact_breakage() < before.terms.exact_breakage() {
+      @kind == :reversal and @amount <= 0
+    } else {
+      @kind == :catch_up and @amount >= 0
+    }
+}
+
+// Whether this report has no remainder, if `rate` is no more than the share that was redeemed, and
+// otherwise has less than a cent plus sold ÷ (1,000,000 × rate). That doesn't limit a pool with no
+// redemptions.
+pub spec fn Closing.leaves_only_rounding_at(self, rate: Rate) -> Bool {
+  opaque
+  if @redeemed.units * 1_000_000 >= @sold.units * rate.units {
+    @remainder == 0
+  } else {
+    @redeemed == 0 or (@remainder.units - 1) * rate.units < @sold.units
+  }
+}
+
+// Whether this report accounts for all of a pool's value, and closing it moved none.
+pub spec fn Closing.reports(self, before: Pool, after: Pool) -> Bool {
+  after.is_closed
+    and after.as_of == @date
+    and after.terms == before.terms
+    and after.given_rate() == before.given_rate()
+    and after.redeemed == before.redeemed
+    and @pool == before.month
+    and @pool == after.month
+    and @sold == before.terms.sold
+    and @redeemed == before.redeemed
+    and @recognized == before.recognized
+    and @owed_to_state == min(before.terms.owed_to_state, @sold - @redeemed)
+    and @redeemed + @recognized + @owed_to_state + @remainder == @sold
+    and @recognized + @unrecognized_breakage == before.terms.expected_breakage()
+}
