@@ -9,7 +9,7 @@ must not panic
 import json { Json }
 import time { Date, YearMonth }
 
-import ./day { Totals, change_to, first_line_for, has_line_for }
+import ./day { Totals, change_to, first_line_for, has_line_for, redeeming }
 import ./pool { are_days_entries, open_pool }
 import ./refusal
 import ./terms
@@ -154,7 +154,7 @@ pub fn Ledger.post_day(edit self, date: Date, redemptions: [Redemption]) -> List
   claim if succeeds {
     every month, before in old @pools {
       if names(redemptions, month) {
-        @pools[month].has_redeemed(redeemed_from(month, redemptions), before)
+        @pools[month].has_posted(date, redeeming(redeemed_from(month, redemptions)), before)
       }
     }
   }
@@ -170,7 +170,12 @@ pub fn Ledger.post_day(edit self, date: Date, redemptions: [Redemption]) -> List
     every entry in result {
       entry.date == date
         and (old @pools).get(entry.pool) is some(before)
-        and entry.records_day(before, @pools[entry.pool])
+        and entry.records_change(
+          redeeming(redeemed_from(entry.pool, redemptions)),
+          before,
+          @pools[entry.pool],
+        )
+        and not @pools[entry.pool].is_closed
     }
   }
 

@@ -75,6 +75,10 @@ pub spec fn Totals.exact(self) -> Change {
   Change { redeemed: @redeemed, sold: @sold, owed: @owed, is_amended: @is_amended }
 }
 
+pub spec fn redeeming(cents: Int) -> Change {
+  Change { redeemed: cents, sold: 0, owed: 0, is_amended: false }
+}
+
 pub spec fn change_to(month: YearMonth, lines: [Line]) -> Change {
   Change {
     redeemed: total_of(:redemption, month, lines),

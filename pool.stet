@@ -114,10 +114,15 @@ internal fn open_pool(month: YearMonth, terms: Terms) -> Pool fails Refusal {
   Pool { month, terms, redeemed: 0, recognized: 0, as_of: month.first_day(), is_closed: false }
 }
 
+// Posts what one day adds to this pool, and returns its recognition. If the pool is amended or its
+// rate is raised, an entry that brings the earlier redemptions to their new target comes first.
 internal fn Pool.post_totals(edit self, date: Date, totals: Totals) -> List<Entry> fails Refusal {
   spec change = totals.exact()
   claim succeeds == ((old self).accepts(date) and (old self).has_room_for(change))
-  claim if fails reason { (old self).refuses(date, change, reason) }
+  claim if fails reason {
+    self == old self and (old self).refuses(date, change, reason)
+  }
+
   claim if succeeds { @has_posted(date, change, old self) }
   claim if succeeds and (old self).has_possible_rate(date) { @has_possible_rate(date) }
   claim if succeeds {
@@ -132,88 +137,63 @@ internal fn Pool.post_totals(edit self, date: Date, totals: Totals) -> List<Entr
     result.sum(entry => entry.amount.units) == @recognized.units - (old @recognized).units
   }
 
-  if totals.is_amended { return @amend(date, totals) }
-  if totals.redeemed > Int.max_value() { fail :redeemed_more_than_sold(@month) }
-  @redeem(date, Money.units(Int(totals.redeemed)))
-}
-
-// Returns the recognition, after a reversal if the estimate had to be lowered first.
-internal fn Pool.redeem(edit self, date: Date, amount: Amount) -> List<Entry> fails Refusal {
-  claim succeeds == ((old self).accepts(date) and old @redeemed + amount <= old @terms.sold)
-  claim if fails { self == old self }
-  claim if succeeds { @has_redeemed(amount.units, old self) and @as_of == date }
-  claim if succeeds { are_days_entries(result, @month, @terms != old @terms) }
-  claim if succeeds {
-    every entry in result { entry.records_day(old self, self) }
-  }
-
-  claim if succeeds {
-    result.sum(entry => entry.amount.units) == @recognized.units - (old @recognized).units
+  // `post_day` refuses redemptions that pass the largest amount before it looks at their pool. This
+  // has `post_lines` give them the same reason, even if the pool is closed or the date is too
+  // early.
+  if not totals.is_amended and totals.redeemed > Int.max_value() {
+    fail :redeemed_more_than_sold(@month)
   }
 
   @check_accepts(date)
-  if amount > @terms.sold - @redeemed { fail :redeemed_more_than_sold(@month) }
+  (updated, redeemed) = @after_adding(totals)
+  start = if totals.is_amended { @restarted(date, updated, redeemed) } else { updated }
+  fitted = start.fitted_to(redeemed)
 
-  redeemed: Amount = @redeemed + amount
-  fitted = @terms.fitted_to(redeemed)
-  var entries = List<Entry>()
-  if fitted != @terms {
+  // The recognition can't be negative, because more redemptions never lower the target.
+  proof terms.target_rises_with_redemptions(fitted, @redeemed, redeemed)
+  if not totals.is_amended and fitted == @terms {
+    return [@post(date, :recognition, fitted, @given_rate(), redeemed)]
+  }
+
+  // A raised rate is always a lowered estimate, so its entry is a reversal even if it's zero. An
+  // amendment can go either way, so its entry is only a reversal if it's negative.
+  is_reversal = not totals.is_amended or fitted.target(@redeemed) < @recognized
+  if not totals.is_amended {
     proof terms.target_follows_the_estimate(fitted, @terms, @redeemed)
-    entries.push(@post(date, :reversal, fitted, @given_rate(), @redeemed))
   }
 
-  // The entry can't be negative, because more redemptions never lower the target.
-  proof terms.target_rises_with_redemptions(@terms, @redeemed, redeemed)
-  entries.push(@post(date, :recognition, @terms, @given_rate(), redeemed))
-  entries
+  proof terms.target_only_falls_for_a_lower_estimate(fitted, @terms, @redeemed)
+  kind: EntryKind = if is_reversal { :reversal } else { :catch_up }
+  first = @post(date, kind, fitted, @given_rate(), @redeemed)
+  [first, @post(date, :recognition, fitted, @given_rate(), redeemed)]
 }
 
-// Changes the value sold and owed, and then redeems. Returns the entry that brings the earlier
-// redemptions to their new target, and then the recognition.
-internal fn Pool.amend(edit self, date: Date, totals: Totals) -> List<Entry> fails Refusal {
-  spec change = totals.exact()
-  claim succeeds == ((old self).accepts(date) and (old self).has_room_for(change))
-  claim if fails reason { (old self).refuses(date, change, reason) }
-  claim if succeeds { @has_amended(date, change, old self) and @as_of == date }
-  claim if succeeds { are_days_entries(result, @month, true) }
-  claim if succeeds {
-    every entry in result { entry.records_amendment(old self, self) }
-  }
-
-  claim if succeeds {
-    result.sum(entry => entry.amount.units) == @recognized.units - (old @recognized).units
-  }
-
-  @check_accepts(date)
+// This pool's terms, at its current rate, and all that it has redeemed, once a day's totals are
+// added. It fails if they're out of range.
+fn Pool.after_adding(self, totals: Totals) -> (Terms, Amount) fails Refusal {
   sold = totals.sold + @terms.sold.units
   owed = totals.owed + @terms.owed_to_state.units
-  spent = totals.redeemed + @redeemed.units
+  redeemed = totals.redeemed + @redeemed.units
 
   // Too large a refund also leaves more redeemed than sold, so it has to be tested for first.
   if sold < @redeemed.units { fail :refunded_more_than_left(@month) }
   if owed < 0 { fail :owed_less_than_zero(@month) }
   if sold > Int.max_value() { fail :sold_more_than_largest(@month) }
-  if spent > sold { fail :redeemed_more_than_sold(@month) }
+  if redeemed > sold { fail :redeemed_more_than_sold(@month) }
   if owed > sold { fail :owed_more_than_sold(@month) }
 
-  redeemed: Amount = Money.units(Int(spent))
-  as_given = Terms {
-    sold: Money.units(Int(sold)),
-    rate: @given_rate(),
-    owed_to_state: Money.units(Int(owed)),
-  }
+  updated = Terms { ..@terms, sold: Money.units(Int(sold)), owed_to_state: Money.units(Int(owed)) }
+  (updated, Money.units(Int(redeemed)))
+}
 
-  // A few early redemptions, or sales that are posted late, can overtake a pool's estimate, and
-  // mustn't set its rate for good.
-  starts_again = date.year_month() == @month or as_given.fits(redeemed)
-  amended = if starts_again { as_given } else { Terms { ..as_given, rate: @terms.rate } }
-  fitted = amended.fitted_to(redeemed)
+// An amended pool's terms, at the rate that it starts from. A few early redemptions, or sales that
+// are posted late, can overtake its estimate, and mustn't set its rate for good. So it goes back to
+// the rate that staff gave in its month of issue, and after that if it leaves no excess.
+fn Pool.restarted(self, date: Date, updated: Terms, redeemed: Amount) -> Terms {
+  proved require redeemed <= updated.sold and updated.owed_to_state <= updated.sold
 
-  kind: EntryKind = if fitted.target(@redeemed) < @recognized { :reversal } else { :catch_up }
-  proof terms.target_rises_with_redemptions(fitted, @redeemed, redeemed)
-  proof terms.target_only_falls_for_a_lower_estimate(fitted, @terms, @redeemed)
-  first = @post(date, kind, fitted, @given_rate(), @redeemed)
-  [first, @post(date, :recognition, fitted, @given_rate(), redeemed)]
+  as_given = Terms { ..updated, rate: @given_rate() }
+  if date.year_month() == @month or as_given.fits(redeemed) { as_given } else { updated }
 }
 
 internal fn Pool.revise(edit self, date: Date, rate: Rate) -> Entry fails Refusal {

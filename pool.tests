@@ -1,5 +1,9 @@
 import ./tests/helpers { date_of, days_after, feb, jan, january, usual }
 
+fn Pool.redeem(edit self, date: Date, amount: Amount) -> List<Entry> {
+  @post_totals(date, Totals { redeemed: amount.units })
+}
+
 test "a redemption recognizes its share of the breakage" {
   var pool = open_pool(january, usual)
   _ = pool.redeem(jan(1), 400)
@@ -58,23 +62,27 @@ fn amounts_of(entries: [Entry]) -> List<(EntryKind, Money)> {
 test "an amendment restates the earlier redemptions, and then recognizes the day's" {
   var pool = open_pool(january, usual)
   _ = pool.redeem(jan(1), 400)
-  expect amounts_of(pool.amend(jan(2), Totals { ..amended, redeemed: 80_00, owed: -50_00 }))
+  expect amounts_of(pool.post_totals(jan(2), Totals { ..amended, redeemed: 80_00, owed: -50_00 }))
     == [(:catch_up, 25), (:recognition, 20)]
-  expect amounts_of(pool.amend(jan(3), Totals { ..amended, sold: 1000_00, owed: 200_00 }))
+  expect amounts_of(pool.post_totals(jan(3), Totals { ..amended, sold: 1000_00, owed: 200_00 }))
     == [(:reversal, -60), (:recognition, 0)]
   expect pool.terms == Terms { sold: 2000, rate: 0.8, owed_to_state: 200 } and pool.redeemed == 480
 }
 
 test "an amendment that moves no revenue is a catch-up, even if the estimate fell" {
   var pool = open_pool(january, usual)
-  expect amounts_of(pool.amend(jan(1), Totals { ..amended, owed: 100_00 }))
+  expect amounts_of(pool.post_totals(jan(1), Totals { ..amended, owed: 100_00 }))
     == [(:catch_up, 0), (:recognition, 0)]
 }
 
 test "an amended pool goes back to the given rate in any month, if that leaves no excess" {
   var pool = open_pool(january, usual)
   _ = pool.redeem(jan(1), 900)
-  _ = pool.amend(each(jan(31), feb(1), date_of(2028, 1, 1)), Totals { ..amended, sold: 1000_00 })
+  _ = pool.post_totals(each(jan(31), feb(1), date_of(2028, 1, 1)), Totals {
+    ..amended,
+    sold: 1000_00,
+  })
+
   expect pool.terms.rate == 0.8 and pool.given_rate() == 0.8
 }
 
@@ -82,15 +90,15 @@ test "a pool that's still overtaken only starts again from the given rate in its
   var pool = open_pool(january, usual)
   _ = pool.redeem(jan(1), 900)
   (date, rate): (Date, Rate) = each((jan(31), 0.818182), (feb(1), 0.9), (date_of(2028, 1, 1), 0.9))
-  _ = pool.amend(date, Totals { ..amended, sold: 100_00 })
+  _ = pool.post_totals(date, Totals { ..amended, sold: 100_00 })
   expect pool.terms.rate == rate and pool.given_rate() == 0.8
 }
 
 test "a pool can be refunded down to nothing" {
   var pool = open_pool(january, usual)
-  expect pool.amend(jan(1), Totals { ..amended, sold: -1000_00 }) fails :owed_more_than_sold(
+  expect pool.post_totals(jan(1), Totals { ..amended, sold: -1000_00 }) fails :owed_more_than_sold(
     january
   )
-  _ = pool.amend(jan(1), Totals { ..amended, sold: -1000_00, owed: -50_00 })
+  _ = pool.post_totals(jan(1), Totals { ..amended, sold: -1000_00, owed: -50_00 })
   expect pool.terms == Terms { sold: 0, rate: 0.8 }
 }

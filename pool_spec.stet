@@ -29,28 +29,6 @@ pub spec fn Pool.follows(self, earlier: Pool) -> Bool {
     and if earlier.is_closed { self == earlier }
 }
 
-// Whether this pool is `earlier` after redeeming some more cents, which leave it with no excess.
-pub spec fn Pool.has_redeemed(self, cents: Int, earlier: Pool) -> Bool {
-  @redeemed.units == earlier.redeemed.units + cents
-    and @excess() == 0
-    and @given_rate() == earlier.given_rate()
-    and @terms == Terms { ..earlier.terms, rate: @terms.rate }
-    and (@terms.rate > earlier.terms.rate
-      or (@terms == earlier.terms and @recognized >= earlier.recognized))
-    and @has_rate_due_after(earlier)
-}
-
-// Whether this pool has its actual rate, if `earlier`'s would leave it with an excess, and
-// otherwise has kept that one.
-pub spec fn Pool.has_rate_due_after(self, earlier: Pool) -> Bool {
-  opaque
-  if earlier.terms.target(@redeemed) > max(@terms.sold - @redeemed - @terms.owed_to_state, 0) {
-    @actual_rate() == @terms.rate and @terms != earlier.terms
-  } else {
-    @terms == earlier.terms
-  }
-}
-
 // Whether this pool's totals would all be in range after a day's change.
 pub spec fn Pool.has_room_for(self, change: Change) -> Bool {
   sold = @terms.sold.units + change.sold
@@ -76,34 +54,33 @@ pub spec fn Pool.refuses(self, date: Date, change: Change, reason: Refusal) -> B
   }
 }
 
-// Whether this pool is `earlier` after a day's change.
+// Whether this pool is `earlier` after a day's change, which leaves it with no excess. Unless it's
+// amended, its rate can't fall, and its revenue only falls if its rate rises.
 pub spec fn Pool.has_posted(self, date: Date, change: Change, earlier: Pool) -> Bool {
   @month == earlier.month
     and @as_of == date
     and not @is_closed
-    and (@recognized >= earlier.recognized or @terms.is_lower_estimate_than(earlier.terms))
-    and if change.is_amended {
-      @has_amended(date, change, earlier)
-    } else {
-      @has_redeemed(change.redeemed, earlier)
-    }
-}
-
-// Whether this pool is `earlier` after a day that amended it, which leaves it with no excess.
-pub spec fn Pool.has_amended(self, date: Date, change: Change, earlier: Pool) -> Bool {
-  @terms.sold.units == earlier.terms.sold.units + change.sold
+    and @terms.sold.units == earlier.terms.sold.units + change.sold
     and @terms.owed_to_state.units == earlier.terms.owed_to_state.units + change.owed
     and @redeemed.units == earlier.redeemed.units + change.redeemed
     and @excess() == 0
     and @given_rate() == earlier.given_rate()
-    and @has_rate_due_from(
-      if (date.year == @month.year and date.month == @month.month)
-          or not @would_have_excess_at(earlier.given_rate()) {
-        earlier.given_rate()
-      } else {
-        earlier.terms.rate
-      }
-    )
+    and @has_rate_due_from(@starting_rate(date, change, earlier))
+    and (@recognized >= earlier.recognized or @terms.is_lower_estimate_than(earlier.terms))
+    and if not change.is_amended {
+      @terms.rate > earlier.terms.rate
+        or (@terms == earlier.terms and @recognized >= earlier.recognized)
+    }
+}
+
+// The rate that this pool had to start from, on a day that it began as `earlier`.
+pub spec fn Pool.starting_rate(self, date: Date, change: Change, earlier: Pool) -> Rate {
+  is_in_its_month = date.year == @month.year and date.month == @month.month
+  if change.is_amended and (is_in_its_month or not @would_have_excess_at(earlier.given_rate())) {
+    earlier.given_rate()
+  } else {
+    earlier.terms.rate
+  }
 }
 
 // Whether this pool has its actual rate, if `start` would leave it with an excess, and otherwise
@@ -118,33 +95,36 @@ pub spec fn Pool.would_have_excess_at(self, rate: Rate) -> Bool {
     > max(@terms.sold - @redeemed - @terms.owed_to_state, 0)
 }
 
-// Whether this is one of the entries that a day's change gave a pool.
+// Whether this is one of the entries that a day's change gave a pool. The first entry of a pool
+// that wasn't amended is a reversal even if it's zero, where an amended pool's is then a catch-up.
 pub spec fn Entry.records_change(self, change: Change, before: Pool, after: Pool) -> Bool {
-  if change.is_amended { @records_amendment(before, after) } else { @records_day(before, after) }
-}
-
-// Whether this is one of the two entries that a day gave a pool that it amended.
-pub spec fn Entry.records_amendment(self, before: Pool, after: Pool) -> Bool {
   @pool == after.month
     and @date == after.as_of
     and @excess == 0
     and @cumulative <= after.recognized
-    and @has_amended_amounts(before, after)
-    and (@kind == :reversal) == (@amount < 0)
+    and @has_days_amounts(change, before, after)
+    and match @kind {
+      :recognition => @amount >= 0 and @cumulative == after.recognized
+      :catch_up => @amount >= 0 and change.is_amended
+      :reversal => if change.is_amended { @amount < 0 } else { @amount <= 0 }
+    }
 }
 
-// The first brings the earlier redemptions to their target at the new totals and rate, and the
-// recognition goes on from there.
-pub spec fn Entry.has_amended_amounts(self, before: Pool, after: Pool) -> Bool {
+// A first entry brings the earlier redemptions to their target at the new totals and rate, and the
+// recognition goes on from there. A reversal takes a lower estimate.
+pub spec fn Entry.has_days_amounts(self, change: Change, before: Pool, after: Pool) -> Bool {
   opaque
   midway = after.terms.target(before.redeemed)
-  if @kind == :recognition {
-    @cumulative == after.recognized and @amount == after.recognized - midway
-  } else {
-    @cumulative == midway
-      and @amount == midway - before.recognized
-      and if @kind == :reversal { after.terms.is_lower_estimate_than(before.terms) }
-  }
+  if @kind == :recognition { return @amount == after.recognized - midway }
+  @cumulative == midway
+    and @amount == midway - before.recognized
+    and if @kind == :reversal {
+      if change.is_amended {
+        after.terms.is_lower_estimate_than(before.terms)
+      } else {
+        after.terms.exact_breakage() < before.terms.exact_breakage()
+      }
+    }
 }
 
 // Whether these are one pool's recognition, after one other entry if it was restated.
@@ -153,34 +133,6 @@ pub spec fn are_days_entries(entries: [Entry], month: YearMonth, is_restated: Bo
     and entries[entries.size - 1].kind == :recognition
     and (if is_restated { entries[0].kind != :recognition })
     and every entry in entries { entry.pool == month }
-}
-
-// Whether this is one of the entries that a day gave a pool, which it left open.
-pub spec fn Entry.records_day(self, before: Pool, after: Pool) -> Bool {
-  @pool == after.month
-    and @date == after.as_of
-    and not after.is_closed
-    and @excess == 0
-    and @has_days_amounts(before, after)
-    and match @kind {
-      :reversal => @amount <= 0 and @cumulative <= after.recognized
-      :recognition => @amount >= 0 and @cumulative == after.recognized
-      :catch_up => false
-    }
-}
-
-// A day's reversal brings the earlier redemptions to a lower estimate, and its recognition goes on
-// from there.
-pub spec fn Entry.has_days_amounts(self, before: Pool, after: Pool) -> Bool {
-  opaque
-  midway = after.terms.target(before.redeemed)
-  if @kind == :reversal {
-    after.terms.exact_breakage() < before.terms.exact_breakage()
-      and @cumulative == midway
-      and @amount == midway - before.recognized
-  } else {
-    @amount == after.recognized - midway
-  }
 }
 
 // Whether this entry posts exactly the change in a pool's recognized revenue.

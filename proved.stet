@@ -7,7 +7,7 @@ import json
 import time { Date, YearMonth }
 
 import ./breakage { Entry, Ledger, Line, Pool, Rate, Redemption, Terms, posted_to }
-import ./day { change_to }
+import ./day { change_to, redeeming }
 
 pub type Step =
   | register(YearMonth, Terms)
@@ -166,15 +166,16 @@ pub fn amend_young_pool(edit ledger: Ledger, month: YearMonth, date: Date, lines
     return none
   }
 
-  prove other.pools[month].has_redeemed(amended.redeemed.units, registered)
-  proof history_is_forgotten(amended, registered, other.pools[month])
+  prove other.pools[month].has_posted(date, redeeming(amended.redeemed.units), registered)
+  proof history_is_forgotten(date, amended, registered, other.pools[month])
   other.pools[month]
 }
 
-proof fn history_is_forgotten(amended: Pool, registered: Pool, fresh: Pool) {
+proof fn history_is_forgotten(date: Date, amended: Pool, registered: Pool, fresh: Pool) {
   require amended.has_rate_due_from(amended.given_rate())
   require registered.terms == Terms { ..amended.terms, rate: amended.given_rate() }
-  require registered.redeemed == 0 and fresh.has_redeemed(amended.redeemed.units, registered)
+  require registered.redeemed == 0
+    and fresh.has_posted(date, redeeming(amended.redeemed.units), registered)
 
   claim fresh.terms == amended.terms and fresh.recognized == amended.recognized
 }
