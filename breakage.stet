@@ -9,7 +9,10 @@ must not panic
 import json { Json }
 import time { Date, YearMonth }
 
-import ./day { Totals, change_to, first_line_for, has_line_for, redeeming }
+import ./day {
+  Totals, are_totals_of, as_line, change_to, first_line_for, has_line_for, redeems_past_largest,
+  totals_of,
+}
 import ./pool { are_days_entries, open_pool }
 import ./refusal
 import ./terms
@@ -21,6 +24,7 @@ pub type Amount = terms.Amount
 pub type Fraction = terms.Fraction
 pub type Rate = terms.Rate
 pub type Terms = terms.Terms
+pub type Redemption = day.Redemption
 pub type Line = day.Line
 pub type LineKind = day.LineKind
 pub type Pool = pool.Pool
@@ -38,9 +42,6 @@ pub fn read_rate(text: Str) -> Rate? { Rate.of(try Fraction.read(text)) }
 
 // What a day's lines add to one pool. It's only used in claims.
 pub type Change = day.Change
-
-// Value that was redeemed from the cards issued in one month.
-pub data Redemption { pool: YearMonth, amount: Amount }
 
 // All of a retailer's pools, by month of issue.
 pub type Ledger {
@@ -146,66 +147,25 @@ pub fn Ledger.register(edit self, month: YearMonth, terms: Terms) fails Refusal 
 // has to be later than the last, so none is counted twice. No call undoes a redemption.
 pub fn Ledger.post_day(edit self, date: Date, redemptions: [Redemption]) -> List<Entry>
     fails Refusal {
+  spec lines = redemptions.map(as_line)
+  claim succeeds == (old self).accepts_day(date, lines)
+  claim if succeeds { @has_posted(date, lines, old self) }
+  claim if succeeds { records_day(result, lines, old self, self) }
   claim if fails { identical(self, old self) }
-  claim succeeds == (old self).accepts_day(date, redemptions)
-  claim if fails reason { (old self).refuses_day(date, redemptions, reason) }
-  claim if succeeds { @last_posted == date }
-  claim every month: YearMonth { @pools.has(month) == (old @pools).has(month) }
+
+  // It differs from `post_lines` in two ways. It amends no pool, so it posts no catch-up. And
+  // redemptions that pass the largest amount can be refused as such, even if they have no pool.
   claim if succeeds {
-    every month, before in old @pools {
-      if names(redemptions, month) {
-        @pools[month].has_posted(date, redeeming(redeemed_from(month, redemptions)), before)
-      }
-    }
+    every entry in result { entry.kind != :catch_up }
   }
 
-  claim if succeeds {
-    every month: YearMonth {
-      @recognized_by(month) == (old self).recognized_by(month) + posted_to(month, result)
-    }
+  claim if fails reason {
+    (old self).refuses_day(date, lines, reason) or redeems_past_largest(lines, reason)
   }
-
-  // Every figure in an entry is its pool's, and that pool is still open and now dated today.
-  claim if succeeds {
-    every entry in result {
-      entry.date == date
-        and (old @pools).get(entry.pool) is some(before)
-        and entry.records_change(
-          redeeming(redeemed_from(entry.pool, redemptions)),
-          before,
-          @pools[entry.pool],
-        )
-        and not @pools[entry.pool].is_closed
-    }
-  }
-
-  // A pool gets a recognition exactly when the day names it, and a reversal exactly when its rate
-  // changes. Any other is left alone.
-  claim if succeeds {
-    every month: YearMonth {
-      count_of(:recognition, month, result) == if names(redemptions, month) { 1 } else { 0 }
-    }
-  }
-
-  claim if succeeds {
-    every month, before in old @pools {
-      count_of(:reversal, month, result) == if @pools[month].terms != before.terms { 1 } else { 0 }
-    }
-  }
-
-  claim every month: YearMonth {
-    names(redemptions, month) or @pools.get(month) == (old @pools).get(month)
-  }
-
-  claim if succeeds { is_in_order(result, redemptions) }
 
   @check_is_new_day(date)
-  entries = @post_totals(date, totals_by_pool(redemptions))
-
-  // No pool was amended, so any entry but a recognition is a reversal.
-  prove every entry in entries { entry.kind != :catch_up }
-  prove every month: YearMonth { count_of(:catch_up, month, entries) == 0 }
-  entries
+  totals = totals_of(redemptions, as_line, stops_at_largest: true)
+  @post_totals(date, totals, proof_only(lines))
 }
 
 // Posts all of one day's lines, of any kind, in place of `post_day`. Only each pool's totals count,
@@ -214,76 +174,15 @@ pub fn Ledger.post_day(edit self, date: Date, redemptions: [Redemption]) -> List
 // Never post a payment to the state. `:less_owed` is only for a share that was overstated, and
 // would turn the payment into revenue.
 pub fn Ledger.post_lines(edit self, date: Date, lines: [Line]) -> List<Entry> fails Refusal {
+  claim succeeds == (old self).accepts_day(date, lines)
+  claim if succeeds { @has_posted(date, lines, old self) }
+  claim if succeeds { records_day(result, lines, old self, self) }
   claim if fails { identical(self, old self) }
-  claim succeeds
-    == ((old self).is_new_day(date) and every line in lines {
-      (old self).accepts_change(line.pool, date, change_to(line.pool, lines))
-    })
-
-  claim if fails reason {
-    if (old self).is_new_day(date) {
-      any line in lines {
-        (old self).refuses_change(line.pool, date, change_to(line.pool, lines), reason)
-      }
-    } else {
-      old @last_posted is some(last) and reason == :day_not_after(last)
-    }
-  }
-
-  claim if succeeds { @last_posted == date }
-  claim every month: YearMonth { @pools.has(month) == (old @pools).has(month) }
-
-  // Each line is counted once, in its own pool, and any other pool is left alone.
-  claim if succeeds {
-    every month, before in old @pools {
-      if has_line_for(month, lines) {
-        @pools[month].has_posted(date, change_to(month, lines), before)
-      }
-    }
-  }
-
-  claim every month: YearMonth {
-    has_line_for(month, lines) or @pools.get(month) == (old @pools).get(month)
-  }
-
-  claim if succeeds {
-    every month: YearMonth {
-      @recognized_by(month) == (old self).recognized_by(month) + posted_to(month, result)
-    }
-  }
-
-  claim if succeeds {
-    every entry in result {
-      entry.date == date
-        and has_line_for(entry.pool, lines)
-        and (old @pools).get(entry.pool) is some(before)
-        and entry.records_change(change_to(entry.pool, lines), before, @pools[entry.pool])
-    }
-  }
-
-  // A pool gets a recognition exactly when the day names it, and one other entry exactly when it's
-  // amended or its rate changes.
-  claim if succeeds {
-    every month: YearMonth {
-      count_of(:recognition, month, result) == if has_line_for(month, lines) { 1 } else { 0 }
-    }
-  }
-
-  claim if succeeds {
-    every month, before in old @pools {
-      count_of(:catch_up, month, result) + count_of(:reversal, month, result)
-        == if change_to(month, lines).is_amended or @pools[month].terms != before.terms {
-          1
-        } else {
-          0
-        }
-    }
-  }
-
-  claim if succeeds { is_in_line_order(result, lines) }
+  claim if fails reason { (old self).refuses_day(date, lines, reason) }
 
   @check_is_new_day(date)
-  @post_totals(date, day.totals_of(lines))
+  totals = totals_of(lines, line => line, stops_at_largest: false)
+  @post_totals(date, totals, proof_only(lines))
 }
 
 // Changes a pool's expected redemption rate, and returns the entry that brings it to its new

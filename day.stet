@@ -2,6 +2,7 @@
 
 import time { YearMonth }
 
+import ./refusal { Refusal }
 import ./terms { Amount }
 
 pub type LineKind =
@@ -13,6 +14,13 @@ pub type LineKind =
 
 // Something that happened to the cards issued in one month.
 pub data Line { pool: YearMonth, kind: LineKind, amount: Amount }
+
+// Value that was redeemed from the cards issued in one month.
+pub data Redemption { pool: YearMonth, amount: Amount }
+
+internal fn as_line(redemption: Redemption) -> Line {
+  Line { pool: redemption.pool, kind: :redemption, amount: redemption.amount }
+}
 
 // What one day adds to a pool, in cents. Only the totals at the end of the day count, so these are
 // wide enough for any number of lines, even if they pass the largest amount on the way.
@@ -27,23 +35,28 @@ pub data Totals {
 pub type Cents = i128 where -(1 << 119) <= it <= 1 << 119
 pub type Spent = Cents where it >= 0
 
-// Adds up each pool's lines. The pools are in the order first named.
-internal fn totals_of(lines: [Line]) -> Map<YearMonth, Totals> {
-  claim every month: YearMonth { result.has(month) == has_line_for(month, lines) }
-  claim every month: YearMonth {
-    (result.get(month) else Totals {}).exact() == change_to(month, lines)
-  }
-
-  claim every i in 1..result.size {
-    first_line_for(result.entry_list()[i - 1].key, lines)
-      < first_line_for(result.entry_list()[i].key, lines)
-  }
+// Adds up each pool's lines. It takes them from any list, so that a day of redemptions needn't be
+// copied. With `stops_at_largest`, it refuses the first line that takes a pool's redemptions past
+// the largest amount, since no pool can have sold that much.
+internal fn totals_of<T>(
+  items: [T],
+  line_of: pure fn(T) -> Line,
+  stops_at_largest: Bool,
+) -> Map<YearMonth, Totals> fails Refusal {
+  spec lines = items.map(line_of)
+  claim if succeeds { are_totals_of(result, lines) }
+  claim if fails reason { stops_at_largest and redeems_past_largest(lines, reason) }
 
   var totals = Map<YearMonth, Totals>()
-  for at, line in lines {
+  for at, item in items {
     invariant every month: YearMonth { totals.has(month) == (first_line_for(month, lines) < at) }
     invariant every month: YearMonth {
       (totals.get(month) else Totals {}).exact() == change_to(month, lines[..at])
+    }
+
+    invariant every i in 1..totals.size {
+      first_line_for(totals.entry_list()[i - 1].key, lines)
+        < first_line_for(totals.entry_list()[i].key, lines)
     }
 
     invariant every _, total in totals {
@@ -51,6 +64,8 @@ internal fn totals_of(lines: [Line]) -> Map<YearMonth, Totals> {
       total.redeemed <= most and -most <= total.sold <= most and -most <= total.owed <= most
     }
 
+    line = line_of(item)
+    prove line == lines[at]
     edit total = totals.get_or_insert(line.pool, Totals {})
     if line.kind != :redemption { total.is_amended = true }
     cents = line.amount.units
@@ -60,6 +75,10 @@ internal fn totals_of(lines: [Line]) -> Map<YearMonth, Totals> {
       :refund => total.sold -= cents
       :more_owed => total.owed += cents
       :less_owed => total.owed -= cents
+    }
+
+    if stops_at_largest and total.redeemed > Int.max_value() {
+      fail :redeemed_more_than_sold(line.pool)
     }
   }
 
@@ -75,8 +94,23 @@ pub spec fn Totals.exact(self) -> Change {
   Change { redeemed: @redeemed, sold: @sold, owed: @owed, is_amended: @is_amended }
 }
 
-pub spec fn redeeming(cents: Int) -> Change {
-  Change { redeemed: cents, sold: 0, owed: 0, is_amended: false }
+// Whether these are the totals of each pool that some lines name, in the order first named.
+pub spec fn are_totals_of(totals: Map<YearMonth, Totals>, lines: [Line]) -> Bool {
+  (every month: YearMonth { totals.has(month) == has_line_for(month, lines) })
+    and (every month: YearMonth {
+      (totals.get(month) else Totals {}).exact() == change_to(month, lines)
+    })
+    and every i in 1..totals.size {
+      first_line_for(totals.entry_list()[i - 1].key, lines)
+        < first_line_for(totals.entry_list()[i].key, lines)
+    }
+}
+
+// Whether `reason` names a month whose redemptions add up to more than the largest amount.
+pub spec fn redeems_past_largest(lines: [Line], reason: Refusal) -> Bool {
+  reason is :redeemed_more_than_sold(month)
+    and has_line_for(month, lines)
+    and total_of(:redemption, month, lines) > Int.max_value()
 }
 
 pub spec fn change_to(month: YearMonth, lines: [Line]) -> Change {

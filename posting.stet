@@ -6,61 +6,19 @@ fn Ledger.check_is_new_day(self, date: Date) fails Refusal {
   if @last_posted is some(last) and date <= last { fail :day_not_after(last) }
 }
 
-fn Ledger.post_totals(edit self, date: Date, totals: Map<YearMonth, Totals>) -> List<Entry>
-    fails Refusal {
-  proved require @is_new_day(date)
+// Posts each pool's totals in turn. The claims are about the lines that they're the totals of.
+fn Ledger.post_totals(
+  edit self,
+  date: Date,
+  totals: Map<YearMonth, Totals>,
+  lines: ProofOnly<List<Line>>,
+) -> List<Entry> fails Refusal {
+  proved require @is_new_day(date) and are_totals_of(totals, lines)
+  claim succeeds == (old self).accepts_day(date, lines)
+  claim if succeeds { @has_posted(date, lines, old self) }
+  claim if succeeds { records_day(result, lines, old self, self) }
   claim if fails { identical(self, old self) }
-  claim succeeds
-    == every month, total in totals { (old self).accepts_change(month, date, total.exact()) }
-  claim if fails reason {
-    any month, total in totals {
-      (old self).refuses_change(month, date, total.exact(), reason)
-    }
-  }
-
-  claim if succeeds { @last_posted == date }
-  claim every month: YearMonth { @pools.has(month) == (old @pools).has(month) }
-  claim every month: YearMonth {
-    totals.has(month) or @pools.get(month) == (old @pools).get(month)
-  }
-
-  claim if succeeds {
-    every month, before in old @pools {
-      if totals.has(month) {
-        @pools[month].has_posted(date, totals[month].exact(), before)
-      }
-    }
-  }
-
-  claim if succeeds {
-    every month: YearMonth {
-      @recognized_by(month) == (old self).recognized_by(month) + posted_to(month, result)
-    }
-  }
-
-  claim if succeeds {
-    every entry in result {
-      totals.has(entry.pool)
-        and (old @pools).get(entry.pool) is some(before)
-        and entry.records_change(totals[entry.pool].exact(), before, @pools[entry.pool])
-    }
-  }
-
-  claim if succeeds {
-    every month: YearMonth {
-      count_of(:recognition, month, result) == if totals.has(month) { 1 } else { 0 }
-    }
-  }
-
-  claim if succeeds {
-    every month, before in old @pools {
-      is_amended = totals.has(month) and totals[month].is_amended
-      count_of(:catch_up, month, result) + count_of(:reversal, month, result)
-        == if is_amended or @pools[month].terms != before.terms { 1 } else { 0 }
-    }
-  }
-
-  claim if succeeds { is_in_order_of(result, totals) }
+  claim if fails reason { (old self).refuses_day(date, lines, reason) }
 
   // The work is done on a copy, so that one bad line leaves the whole day unposted.
   var pools = copy @pools, entries = List<Entry>()
@@ -109,7 +67,7 @@ fn Ledger.post_totals(edit self, date: Date, totals: Map<YearMonth, Totals>) -> 
         and entries[entries.size - 1].pool == totals.entry_list()[done - 1].key
     }
 
-    invariant is_in_order_of(entries, totals)
+    invariant is_in_order(entries, lines)
 
     edit found = pools.get(month) else fail :unknown_pool(month)
     added = found.post_totals(date, total)
@@ -119,7 +77,7 @@ fn Ledger.post_totals(edit self, date: Date, totals: Map<YearMonth, Totals>) -> 
       added,
       month,
       total.is_amended or found.terms != @pools[month].terms,
-      totals,
+      lines,
     )
     entries.extend(added)
     spec done += 1
@@ -129,71 +87,21 @@ fn Ledger.post_totals(edit self, date: Date, totals: Map<YearMonth, Totals>) -> 
   entries
 }
 
-fn totals_by_pool(redemptions: [Redemption]) -> Map<YearMonth, Totals> fails Refusal {
-  claim if succeeds {
-    every month: YearMonth {
-      (result.get(month) else Totals {}).redeemed == redeemed_from(month, redemptions)
-    }
-  }
-
-  claim if succeeds {
-    every _, total in result { not total.is_amended }
-  }
-
-  claim if succeeds {
-    every month: YearMonth { result.has(month) == names(redemptions, month) }
-  }
-
-  claim if fails reason {
-    reason is :redeemed_more_than_sold(month)
-      and names(redemptions, month)
-      and redeemed_from(month, redemptions) > Int.max_value()
-  }
-
-  claim if succeeds {
-    every i in 1..result.size {
-      first_line(redemptions, result.entry_list()[i - 1].key)
-        < first_line(redemptions, result.entry_list()[i].key)
-    }
-  }
-
-  var totals = Map<YearMonth, Totals>()
-  for at, line in redemptions {
-    invariant every month: YearMonth { totals.has(month) == (first_line(redemptions, month) < at) }
-
-    invariant every month: YearMonth {
-      (totals.get(month) else Totals {}).redeemed == redeemed_from(month, redemptions[..at])
-    }
-
-    invariant every _, total in totals {
-      total.redeemed <= Int.max_value() and not total.is_amended
-    }
-
-    edit total = totals.get_or_insert(line.pool, Totals {})
-    total.redeemed += line.amount.units
-
-    // No pool can have sold more than the largest amount.
-    if total.redeemed > Int.max_value() { fail :redeemed_more_than_sold(line.pool) }
-  }
-
-  totals
-}
-
 // What one more pool's entries add to a day's.
 proof fn adding_a_pool(
   entries: [Entry],
   added: [Entry],
   month: YearMonth,
   is_restated: Bool,
-  totals: Map<YearMonth, Totals>,
+  lines: [Line],
 ) {
-  require are_days_entries(added, month, is_restated) and is_in_order_of(entries, totals)
+  require are_days_entries(added, month, is_restated) and is_in_order(entries, lines)
   require if entries.size > 0 {
     entries[entries.size - 1].kind == :recognition
-      and are_neighbors(totals, entries[entries.size - 1].pool, month)
+      and first_line_for(entries[entries.size - 1].pool, lines) < first_line_for(month, lines)
   }
 
-  claim is_in_order_of(entries + added, totals)
+  claim is_in_order(entries + added, lines)
   claim every key: YearMonth {
     count_of(:recognition, key, entries + added)
       == count_of(:recognition, key, entries) + if key == month { 1 } else { 0 }

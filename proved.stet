@@ -7,7 +7,7 @@ import json
 import time { Date, YearMonth }
 
 import ./breakage { Entry, Ledger, Line, Pool, Rate, Redemption, Terms, posted_to }
-import ./day { change_to, redeeming }
+import ./day { Change, as_line, change_to }
 
 pub type Step =
   | register(YearMonth, Terms)
@@ -161,21 +161,24 @@ pub fn amend_young_pool(edit ledger: Ledger, month: YearMonth, date: Date, lines
     return none
   }
 
+  all_at_once = [Redemption { pool: month, amount: amended.redeemed }]
+  spec change = change_to(month, all_at_once.map(as_line))
+  prove all_at_once.map(as_line)
+    == [Line { pool: month, kind: :redemption, amount: amended.redeemed }]
+  prove change == Change { redeemed: amended.redeemed.units, sold: 0, owed: 0, is_amended: false }
   spec registered = other.pools[month]
-  _ = other.post_day(date, [Redemption { pool: month, amount: amended.redeemed }]) catch _ {
-    return none
-  }
+  _ = other.post_day(date, all_at_once) catch _ { return none }
 
-  prove other.pools[month].has_posted(date, redeeming(amended.redeemed.units), registered)
-  proof history_is_forgotten(date, amended, registered, other.pools[month])
+  prove other.pools[month].has_posted(date, change, registered)
+  proof history_is_forgotten(amended, other.pools[month])
   other.pools[month]
 }
 
-proof fn history_is_forgotten(date: Date, amended: Pool, registered: Pool, fresh: Pool) {
+proof fn history_is_forgotten(amended: Pool, fresh: Pool) {
   require amended.has_rate_due_from(amended.given_rate())
-  require registered.terms == Terms { ..amended.terms, rate: amended.given_rate() }
-  require registered.redeemed == 0
-    and fresh.has_posted(date, redeeming(amended.redeemed.units), registered)
+  require fresh.has_rate_due_from(amended.given_rate())
+  require fresh.terms == Terms { ..amended.terms, rate: fresh.terms.rate }
+  require fresh.redeemed == amended.redeemed
 
   claim fresh.terms == amended.terms and fresh.recognized == amended.recognized
 }
