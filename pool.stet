@@ -67,7 +67,7 @@ pub fn Pool.given_rate(self) -> Rate { @raised_from else @terms.rate }
 // The recognized revenue that the unredeemed value no longer covers, once the state's share is set
 // aside. No call makes any, so there's only some in a pool that an earlier version saved with it.
 pub fn Pool.excess(self) -> Amount {
-  claim result == max(@recognized - max(@terms.sold - @redeemed - @terms.owed_to_state, 0), 0)
+  claim result == max(@recognized - @unspoken_for(), 0)
 
   max(@recognized - @available(), 0)
 }

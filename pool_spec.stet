@@ -2,14 +2,7 @@
 
 part of pool
 
-pub spec fn Pool.accepts(self, date: Date) -> Bool { not @is_closed and date >= @as_of }
-
-// Whether a change to this rate adds no revenue, or else the revenue still fits in what's neither
-// redeemed nor owed to the state.
-pub spec fn Pool.covers_catch_up_to(self, rate: Rate) -> Bool {
-  target = Terms { ..@terms, rate }.target(@redeemed)
-  target <= @recognized or target + @terms.owed_to_state + @redeemed <= @terms.sold
-}
+// These are about any pool.
 
 // Whether this pool is open from the first day of its month, and nothing has been posted to it.
 pub spec fn Pool.is_new(self, month: YearMonth, terms: Terms) -> Bool {
@@ -28,6 +21,19 @@ pub spec fn Pool.follows(self, earlier: Pool) -> Bool {
     and @as_of >= earlier.as_of
     and if earlier.is_closed { self == earlier }
 }
+
+pub spec fn Pool.accepts(self, date: Date) -> Bool { not @is_closed and date >= @as_of }
+
+// The value that's neither redeemed nor owed to the state, which is all that revenue can come from.
+pub spec fn Pool.unspoken_for(self) -> Amount {
+  max(@terms.sold - @redeemed - @terms.owed_to_state, 0)
+}
+
+pub spec fn Pool.would_have_excess_at(self, rate: Rate) -> Bool {
+  Terms { ..@terms, rate }.target(@redeemed) > @unspoken_for()
+}
+
+// These are about a pool's day.
 
 // Whether this pool's totals would all be in range after a day's change.
 pub spec fn Pool.has_room_for(self, change: Change) -> Bool {
@@ -90,9 +96,12 @@ pub spec fn Pool.has_rate_due_from(self, start: Rate) -> Bool {
   if @would_have_excess_at(start) { @actual_rate() == @terms.rate } else { @terms.rate == start }
 }
 
-pub spec fn Pool.would_have_excess_at(self, rate: Rate) -> Bool {
-  Terms { ..@terms, rate }.target(@redeemed)
-    > max(@terms.sold - @redeemed - @terms.owed_to_state, 0)
+// Whether these are one pool's recognition, after one other entry if it was restated.
+pub spec fn are_days_entries(entries: [Entry], month: YearMonth, is_restated: Bool) -> Bool {
+  entries.size == (if is_restated { 2 } else { 1 })
+    and entries[entries.size - 1].kind == :recognition
+    and (if is_restated { entries[0].kind != :recognition })
+    and every entry in entries { entry.pool == month }
 }
 
 // Whether this is one of the entries that a day's change gave a pool. The first entry of a pool
@@ -127,36 +136,11 @@ pub spec fn Entry.has_days_amounts(self, change: Change, before: Pool, after: Po
     }
 }
 
-// Whether these are one pool's recognition, after one other entry if it was restated.
-pub spec fn are_days_entries(entries: [Entry], month: YearMonth, is_restated: Bool) -> Bool {
-  entries.size == (if is_restated { 2 } else { 1 })
-    and entries[entries.size - 1].kind == :recognition
-    and (if is_restated { entries[0].kind != :recognition })
-    and every entry in entries { entry.pool == month }
-}
+// These are about revising, closing and expiring.
 
-// Whether this entry posts exactly the change in a pool's recognized revenue.
-pub spec fn Entry.records(self, before: Pool, after: Pool) -> Bool {
-  @pool == before.month
-    and @pool == after.month
-    and @date == after.as_of
-    and @amount == after.recognized - before.recognized
-    and @cumulative == after.recognized
-    and @excess == after.excess()
-    and not after.is_closed
-}
-
-// Whether this entry posts a change of rate and nothing else, with the right kind and sign.
-pub spec fn Entry.records_revision(self, before: Pool, after: Pool, rate: Rate) -> Bool {
-  @records(before, after)
-    and after.terms == Terms { ..before.terms, rate }
-    and after.given_rate() == rate
-    and after.redeemed == before.redeemed
-    and if after.terms.exact_breakage() < before.terms.exact_breakage() {
-      @kind == :reversal and @amount <= 0
-    } else {
-      @kind == :catch_up and @amount >= 0
-    }
+// Whether a change to this rate adds no revenue, or else leaves no excess.
+pub spec fn Pool.covers_catch_up_to(self, rate: Rate) -> Bool {
+  Terms { ..@terms, rate }.target(@redeemed) <= @recognized or not @would_have_excess_at(rate)
 }
 
 // The rate that this pool would expire at. That's its actual rate, unless it has none, or that's
@@ -169,19 +153,18 @@ pub spec fn Pool.expiry_rate(self) -> Rate {
   }
 }
 
-// Whether this entry posts exactly the change in the revenue of a pool that took its expiry rate,
-// and was then closed. It's a reversal exactly when there was an excess.
-pub spec fn Entry.records_expiry(self, before: Pool, after: Pool) -> Bool {
-  after.is_closed
-    and after.terms == Terms { ..before.terms, rate: before.expiry_rate() }
-    and after.given_rate() == after.terms.rate
+// Whether this entry posts exactly the change in revenue when a pool is given a rate and nothing
+// else changes, with the right kind and sign.
+pub spec fn Entry.records_new_rate(self, before: Pool, after: Pool, rate: Rate) -> Bool {
+  after.terms == Terms { ..before.terms, rate }
+    and after.given_rate() == rate
     and after.redeemed == before.redeemed
     and @pool == before.month
+    and @pool == after.month
     and @date == after.as_of
     and @amount == after.recognized - before.recognized
     and @cumulative == after.recognized
-    and @excess == 0
-    and (@kind == :reversal) == (before.excess() > 0)
+    and @excess == after.excess()
     and if after.terms.exact_breakage() < before.terms.exact_breakage() {
       @kind == :reversal and @amount <= 0
     } else {
@@ -189,16 +172,16 @@ pub spec fn Entry.records_expiry(self, before: Pool, after: Pool) -> Bool {
     }
 }
 
-// Whether this report has no remainder, if `rate` is no more than the share that was redeemed, and
-// otherwise has less than a cent plus sold ÷ (1,000,000 × rate). That doesn't limit a pool with no
-// redemptions.
-pub spec fn Closing.leaves_only_rounding_at(self, rate: Rate) -> Bool {
-  opaque
-  if @redeemed.units * 1_000_000 >= @sold.units * rate.units {
-    @remainder == 0
-  } else {
-    @redeemed == 0 or (@remainder.units - 1) * rate.units < @sold.units
-  }
+pub spec fn Entry.records_revision(self, before: Pool, after: Pool, rate: Rate) -> Bool {
+  @records_new_rate(before, after, rate) and not after.is_closed
+}
+
+// An expiry's entry is a reversal exactly when there was an excess, and it leaves none.
+pub spec fn Entry.records_expiry(self, before: Pool, after: Pool) -> Bool {
+  @records_new_rate(before, after, before.expiry_rate())
+    and after.is_closed
+    and @excess == 0
+    and (@kind == :reversal) == (before.excess() > 0)
 }
 
 // Whether this report accounts for all of a pool's value, and closing it moved none.
@@ -216,4 +199,16 @@ pub spec fn Closing.reports(self, before: Pool, after: Pool) -> Bool {
     and @owed_to_state == min(before.terms.owed_to_state, @sold - @redeemed)
     and @redeemed + @recognized + @owed_to_state + @remainder == @sold
     and @recognized + @unrecognized_breakage == before.terms.expected_breakage()
+}
+
+// Whether this report has no remainder, if `rate` is no more than the share that was redeemed, and
+// otherwise has less than a cent plus sold ÷ (1,000,000 × rate). That doesn't limit a pool with no
+// redemptions.
+pub spec fn Closing.leaves_only_rounding_at(self, rate: Rate) -> Bool {
+  opaque
+  if @redeemed.units * 1_000_000 >= @sold.units * rate.units {
+    @remainder == 0
+  } else {
+    @redeemed == 0 or (@remainder.units - 1) * rate.units < @sold.units
+  }
 }

@@ -126,8 +126,7 @@ pub fn amend_pool(edit ledger: Ledger, month: YearMonth, date: Date, lines: [Lin
 
   // It has the rate that staff gave, unless that would leave an excess.
   claim if succeeds and result.terms.rate != given {
-    Terms { ..result.terms, rate: given }.target(result.redeemed)
-      > max(result.terms.sold - result.redeemed - result.terms.owed_to_state, 0)
+    Terms { ..result.terms, rate: given }.target(result.redeemed) > result.unspoken_for()
   }
 
   // So if customers have redeemed no more than staff expected, it's missing no revenue.
