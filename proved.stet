@@ -1,5 +1,6 @@
 // The rules that hold for every pool, and across any number of calls. This file is only here for
-// its proofs, and the package's users can't import it.
+// its proofs, and the package's users can't import it. `journal_of` takes any steps, and each other
+// public function is named for the rule that it proves.
 
 must be proved
 
@@ -86,40 +87,39 @@ spec fn keeps_totals(ledger: Ledger, start: Ledger) -> Bool {
   }
 }
 
-// Once a day is posted, it's refused from then on, whatever is done in between.
-pub fn post_twice(
-  edit ledger: Ledger,
-  date: Date,
-  first: [Redemption],
-  between: [Step],
-  second: [Redemption],
-) -> Bool {
-  claim if succeeds { result }
+// A day, for one or the other of the calls that post one.
+pub type Day = redemptions(List<Redemption>) | lines(List<Line>)
 
-  _ = ledger.post_day(date, first)
-  _ = journal_of(edit ledger, between)
-  _ = ledger.post_day(date, second) catch reason { return reason is :day_not_after(_) }
-  false
+fn post(edit ledger: Ledger, date: Date, day: Day) {
+  match day {
+    :redemptions(redemptions) => _ = ledger.post_day(date, redemptions)
+    :lines(lines) => _ = ledger.post_lines(date, lines)
+  }
 }
 
-// The same for a day of lines, which neither call will post again.
-pub fn post_lines_twice(
+// Once either call has posted a day, both refuse it from then on, whatever is done in between.
+pub fn a_day_is_posted_once(
   edit ledger: Ledger,
   date: Date,
-  first: [Line],
+  first: Day,
   between: [Step],
-  second: [Line],
+  second: Day,
 ) -> Bool {
   claim if succeeds { result and not ledger.is_new_day(date) }
 
-  _ = ledger.post_lines(date, first)
+  post(edit ledger, date, first)
   _ = journal_of(edit ledger, between)
-  _ = ledger.post_lines(date, second) catch reason { return reason is :day_not_after(_) }
+  post(edit ledger, date, second) catch reason { return reason is :day_not_after(_) }
   false
 }
 
 // In any month, a day that amends a pool doesn't leave it at a raised rate that it has no need of.
-pub fn amend_pool(edit ledger: Ledger, month: YearMonth, date: Date, lines: [Line]) -> Pool {
+pub fn amending_restores_the_given_rate(
+  edit ledger: Ledger,
+  month: YearMonth,
+  date: Date,
+  lines: [Line],
+) -> Pool {
   proved require ledger.pools.has(month)
   proved require lines.any(line => line.pool == month and line.kind != :redemption)
   spec given = (old ledger).pools[month].given_rate()
@@ -142,7 +142,12 @@ pub fn amend_pool(edit ledger: Ledger, month: YearMonth, date: Date, lines: [Lin
 // A pool that's amended in its month of issue doesn't depend on its history. This posts such a day,
 // and returns a pool that was instead registered with the same totals and the rate that staff gave,
 // and had all of its redemptions on that day.
-pub fn amend_young_pool(edit ledger: Ledger, month: YearMonth, date: Date, lines: [Line]) -> Pool? {
+pub fn a_young_pool_forgets_its_history(
+  edit ledger: Ledger,
+  month: YearMonth,
+  date: Date,
+  lines: [Line],
+) -> Pool? {
   proved require date.year_month() == month
   proved require lines.any(line => line.pool == month and line.kind != :redemption)
   claim if succeeds {
@@ -183,7 +188,12 @@ proof fn history_is_forgotten(amended: Pool, fresh: Pool) {
 }
 
 // Once a pool is closed, it gets no entry and its report stays true, whatever is done afterwards.
-pub fn close_for_good(edit ledger: Ledger, month: YearMonth, date: Date, later: [Step]) -> Bool {
+pub fn a_closed_pool_never_changes(
+  edit ledger: Ledger,
+  month: YearMonth,
+  date: Date,
+  later: [Step],
+) -> Bool {
   claim if succeeds { result }
 
   closing = ledger.close(month, date)
@@ -203,8 +213,10 @@ pub proof fn breakage_is_capped_and_reached(pool: Pool) {
   }
 }
 
-// These are about the harm, and don't use the formula. Revenue never comes out of the state's
-// share, nor out of what customers have spent, as long as they've spent no more than was expected.
+// These are about the harm, and don't use the formula. `journal_of` proves that revenue fits in
+// what's neither redeemed nor owed, but leaves out a pool that an earlier version saved with an
+// excess. These hold for that pool too. Its revenue and the state's share still fit in what was
+// sold, and it can only have the excess while it's open and past its expected total.
 pub proof fn the_state_keeps_its_share(pool: Pool) {
   claim pool.recognized + pool.terms.owed_to_state <= pool.terms.sold
   claim if pool.is_closed
@@ -224,7 +236,7 @@ pub proof fn a_saved_ledger_reads_back(ledger: Ledger) {
 }
 
 // No pool is ever stuck open, since revising it to its actual rate lets it close.
-pub fn settle(edit ledger: Ledger, month: YearMonth, date: Date) {
+pub fn no_pool_is_stuck_open(edit ledger: Ledger, month: YearMonth, date: Date) {
   proved require ledger.accepts(month, date)
   claim succeeds and ledger.pools[month].is_closed
 

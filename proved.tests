@@ -31,14 +31,16 @@ test "the journal has an expiry's entry" {
 test "neither a revision nor a closing reopens a day" {
   var ledger = registered(terms)
   between: List<Step> = [:revise(january, jan(1), 0.5), :close(january, jan(1))]
-  expect post_twice(edit ledger, jan(1), lines(), between, [])
+  again: Day = each(:redemptions([]), :lines([]))
+  expect a_day_is_posted_once(edit ledger, jan(1), :redemptions(lines()), between, again)
   expect ledger.pools[january].is_closed
 }
 
 test "a day of lines isn't reopened either" {
   var ledger = registered(terms)
-  sale = [line(:sale, 1)]
-  expect post_lines_twice(edit ledger, jan(1), sale, [:revise(january, jan(1), 0.5)], sale)
+  sale: Day = :lines([line(:sale, 1)])
+  again: Day = each(sale, :redemptions(lines()))
+  expect a_day_is_posted_once(edit ledger, jan(1), sale, [:revise(january, jan(1), 0.5)], again)
   expect ledger.pools[january].terms == Terms { sold: 1001, rate: 0.5 }
 }
 
@@ -46,7 +48,7 @@ test "a young pool that was overtaken is like one that never was" {
   var ledger = registered(terms)
   _ = ledger.post_day(jan(1), [redemption(january, 950)])
   sale = [line(:sale, 1000)]
-  expect amend_young_pool(edit ledger, january, jan(2), sale)?.recognized == 237.50
+  expect a_young_pool_forgets_its_history(edit ledger, january, jan(2), sale)?.recognized == 237.50
   expect ledger.pools[january].recognized == 237.50
 }
 
@@ -55,12 +57,13 @@ test "an older pool that was overtaken goes back to the rate that staff gave" {
   _ = ledger.post_day(jan(1), [redemption(january, 950)])
   sale = [line(:sale, 1000)]
   next_year = Date { year: 2028, month: 1, day: 1 }
-  expect amend_pool(edit ledger, january, next_year, sale).recognized == 237.50
+  expect amending_restores_the_given_rate(edit ledger, january, next_year, sale).recognized
+    == 237.50
 }
 
 test "a closed pool gets no entry from later steps" {
   var ledger = registered(terms)
   later: List<Step> = [:post_day(jan(2), lines()), :post_day(jan(2), [])]
-  expect close_for_good(edit ledger, january, jan(1), later)
+  expect a_closed_pool_never_changes(edit ledger, january, jan(1), later)
   expect ledger.last_posted == jan(2)
 }
