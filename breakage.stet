@@ -1,5 +1,8 @@
 // Recognizes the value of gift cards that's expected never to be redeemed (breakage) as revenue, in
 // step with actual redemptions.
+//
+// This file has the ledger and its calls. The spec functions that their claims use are in
+// ledger_spec.stet, and the loop that posts a day is in posting.stet.
 
 pub module
 
@@ -46,7 +49,7 @@ pub type Change = day.Change
 // All of a retailer's pools, by month of issue.
 pub type Ledger {
   pub readonly pools: Map<YearMonth, Pool>,
-  pub readonly last_posted: Date?,  // The latest day that was given to `post_day`.
+  pub readonly last_posted: Date?,  // The latest day that `post_day` or `post_lines` accepted.
 }
   claim every month, each in @pools { each.month == month }
   // Value is only redeemed by posting a day, which can't be before the pool's month of issue.
@@ -273,6 +276,9 @@ pub fn Ledger.expire(edit self, month: YearMonth, date: Date) -> Expiry fails Re
 
   @check_not_posted_past(month, date)
   edit found = @pools.get(month) else fail :unknown_pool(month)
+
+  // `Pool.expire` checks this too, but it has to come first. Otherwise staff would be told to post
+  // a day, when the pool is closed or the date is too early, and posting it wouldn't help.
   found.check_accepts(date)
   if @last_posted != date { fail :expiry_not_posted(month, date) }
   found.expire(date)

@@ -1,4 +1,5 @@
 // The gift cards that were issued in one month, and the revenue that's been recognized for them.
+// The spec functions that its claims use are in pool_spec.stet.
 
 import json { Json }
 import time { Date, YearMonth }
@@ -30,7 +31,7 @@ pub Pool is Json
 
 pub type EntryKind =
   | recognition  // For a day's redemptions. Its amount is zero or more.
-  | catch_up     // For any other revision or amendment. Zero or more.
+  | catch_up     // For a revision, expiry or amendment that isn't a reversal. Zero or more.
   | reversal     // For a rate that lowered the expected breakage, or an amendment that's negative.
 
 // One posting of breakage revenue.
@@ -137,9 +138,8 @@ internal fn Pool.post_totals(edit self, date: Date, totals: Totals) -> List<Entr
     result.sum(entry => entry.amount.units) == @recognized.units - (old @recognized).units
   }
 
-  // `post_day` refuses redemptions that pass the largest amount before it looks at their pool. This
-  // has `post_lines` give them the same reason, even if the pool is closed or the date is too
-  // early.
+  // `after_adding` would refuse this too, but only once the pool had accepted the date. `post_day`
+  // refuses it before it looks at the pool, and this has `post_lines` give the same reason.
   if not totals.is_amended and totals.redeemed > Int.max_value() {
     fail :redeemed_more_than_sold(@month)
   }
