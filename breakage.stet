@@ -13,8 +13,7 @@ import json { Json }
 import time { Date, YearMonth }
 
 import ./day {
-  Totals, are_totals_of, as_line, change_to, first_line_for, has_line_for, redeems_past_largest,
-  totals_of,
+  Totals, are_totals_of, change_to, first_line_for, has_line_for, redeems_past_largest, totals_of,
 }
 import ./pool { are_days_entries, open_pool }
 import ./refusal
@@ -27,7 +26,6 @@ pub type Amount = terms.Amount
 pub type Fraction = terms.Fraction
 pub type Rate = terms.Rate
 pub type Terms = terms.Terms
-pub type Redemption = day.Redemption
 pub type Line = day.Line
 pub type LineKind = day.LineKind
 pub type Pool = pool.Pool
@@ -45,6 +43,10 @@ pub fn read_rate(text: Str) -> Rate? { Rate.of(try Fraction.read(text)) }
 
 // What a day's lines add to one pool. It's only used in claims.
 pub type Change = day.Change
+
+// Value that was redeemed from the cards issued in one month. Stet knows a saved type by its
+// module, so moving this next to Line would stop the release of any caller that saves one.
+pub data Redemption { pool: YearMonth, amount: Amount }
 
 // All of a retailer's pools, by month of issue.
 pub type Ledger {

@@ -15,13 +15,6 @@ pub type LineKind =
 // Something that happened to the cards issued in one month.
 pub data Line { pool: YearMonth, kind: LineKind, amount: Amount }
 
-// Value that was redeemed from the cards issued in one month.
-pub data Redemption { pool: YearMonth, amount: Amount }
-
-internal fn as_line(redemption: Redemption) -> Line {
-  Line { pool: redemption.pool, kind: :redemption, amount: redemption.amount }
-}
-
 // What one day adds to a pool, in cents. Only the totals at the end of the day count, so these are
 // wide enough for any number of lines, even if they pass the largest amount on the way.
 pub data Totals {

@@ -2,6 +2,10 @@
 
 part of breakage
 
+internal fn as_line(redemption: Redemption) -> Line {
+  Line { pool: redemption.pool, kind: :redemption, amount: redemption.amount }
+}
+
 fn Ledger.check_is_new_day(self, date: Date) fails Refusal {
   if @last_posted is some(last) and date <= last { fail :day_not_after(last) }
 }

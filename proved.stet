@@ -7,8 +7,8 @@ must be proved
 import json
 import time { Date, YearMonth }
 
-import ./breakage { Entry, Ledger, Line, Pool, Rate, Redemption, Terms, posted_to }
-import ./day { Change, as_line, change_to }
+import ./breakage { Entry, Ledger, Line, Pool, Rate, Redemption, Terms, as_line, posted_to }
+import ./day { Change, change_to }
 
 pub type Step =
   | register(YearMonth, Terms)
