@@ -206,6 +206,7 @@ internal fn Pool.revise(edit self, date: Date, rate: Rate) -> Entry fails Refusa
   @check_accepts(date)
   revised = Terms { ..@terms, rate }
   if revised.expects_less_than(@terms) {
+    // A lower estimate never has a higher target, so the reversal can't be positive.
     proof terms.target_follows_the_estimate(revised, @terms, @redeemed)
     @post(date, :reversal, revised, rate, @redeemed)
   } else {

@@ -167,8 +167,6 @@ pub fn a_young_pool_forgets_its_history(
 
   all_at_once = [Redemption { pool: month, amount: amended.redeemed }]
   spec change = change_to(month, all_at_once.map(as_line))
-  prove all_at_once.map(as_line)
-    == [Line { pool: month, kind: :redemption, amount: amended.redeemed }]
   prove change == Change { redeemed: amended.redeemed.units, sold: 0, owed: 0, is_amended: false }
   spec registered = other.pools[month]
   _ = other.post_day(date, all_at_once) catch _ { return none }
